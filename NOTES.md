@@ -1,0 +1,15 @@
+# Notes
+
+## Open questions about the spec
+- **What unit is the distance in?** Victor and Purpura charge 1 for an unmatched event and a fraction for a shift, but fractions in floating point don't add up exactly. So the caller gives two whole-number costs, and the distance is in their unit. `victor_purpura()` gives the textbook's number.
+- **What is drift?** It's taken to be a steady change in how late the paired events are, as when one clock runs slow. It's reported, and never corrected for: only a constant delay is.
+- **Who stores the sequences that are ranked?** The caller does, and passes them in. The package saves nothing.
+
+## Rules that must always hold
+1. Each of my events is either paired once or listed once as unmatched.
+2. Only events with equal labels are paired.
+3. Two events are never paired when dropping both would cost less.
+4. The itemized costs add up exactly to the distance, and each is the price that I set.
+5. No other way of pairing my events costs less than the distance.
+6. No delay that I allowed gives a smaller distance than the one that was found.
+7. A ranking has each stored sequence once, and never puts a farther one before a nearer one.
