@@ -1,0 +1,95 @@
+// Only events with equal labels can pair, so a comparison falls apart into one track for each
+// label.
+
+// Something that happened. Times can be in any unit, and labels are compared byte for byte.
+pub data Event { label: Text, time: Int }
+
+// An event's time, and its position in the caller's list.
+pub data Mark { time: Int, index: Size }
+
+// The events of both sequences that have one label. Each list is in order of time.
+pub data Track { label: Text, expected: List<Mark>, observed: List<Mark> }
+
+pub fn split(expected: [Event], observed: [Event]) -> List<Track> {
+  claim are_tracks_of(result, expected, observed)
+
+  var tracks = group_by_label(expected, observed).values()
+  for at in 0..tracks.size {
+    invariant are_tracks_of(tracks, expected, observed)
+
+    tracks[at].sort()
+  }
+
+  tracks
+}
+
+fn group_by_label(expected: [Event], observed: [Event]) -> Map<Text, Track> {
+  claim are_tracks_of(result.values(), expected, observed)
+
+  var tracks = Map<Text, Track>()
+  for index, event in expected {
+    invariant every label, track in tracks {
+      track.label == label and track.is_from(expected, observed)
+    }
+
+    invariant every i in 0..expected.size {
+      tracks.values().sum(track => mentions(track.expected, i)) == Int(i < index)
+    }
+
+    invariant every i in 0..observed.size {
+      tracks.values().sum(track => mentions(track.observed, i)) == 0
+    }
+
+    edit track = tracks.get_or_insert_by(event.label, () => Track.new(event.label))
+    track.expected.push(Mark { time: event.time, index })
+  }
+
+  for index, event in observed {
+    invariant every label, track in tracks {
+      track.label == label and track.is_from(expected, observed)
+    }
+
+    invariant every i in 0..expected.size {
+      tracks.values().sum(track => mentions(track.expected, i)) == 1
+    }
+
+    invariant every i in 0..observed.size {
+      tracks.values().sum(track => mentions(track.observed, i)) == Int(i < index)
+    }
+
+    edit track = tracks.get_or_insert_by(event.label, () => Track.new(event.label))
+    track.observed.push(Mark { time: event.time, index })
+  }
+
+  tracks
+}
+
+fn Track.new(label: Str) -> Track { Track { label, expected: [], observed: [] } }
+
+fn Track.sort(edit self) {
+  claim every i: Int { mentions(@expected, i) == mentions(old @expected, i) }
+  claim every i: Int { mentions(@observed, i) == mentions(old @observed, i) }
+  claim is_permutation(@expected, old @expected) and is_permutation(@observed, old @observed)
+
+  @expected.sort_by_int(mark => mark.time)
+  @observed.sort_by_int(mark => mark.time)
+}
+
+// Whether the tracks hold each event once, under its own label, and hold nothing else.
+pub spec fn are_tracks_of(tracks: [Track], expected: [Event], observed: [Event]) -> Bool {
+  (every track in tracks { track.is_from(expected, observed) })
+    and (every i in 0..expected.size { tracks.sum(track => mentions(track.expected, i)) == 1 })
+    and (every i in 0..observed.size { tracks.sum(track => mentions(track.observed, i)) == 1 })
+}
+
+pub spec fn Track.is_from(self, expected: [Event], observed: [Event]) -> Bool {
+  (every mark in @expected { is_at(expected, mark.index, @label, mark.time) })
+    and (every mark in @observed { is_at(observed, mark.index, @label, mark.time) })
+}
+
+// Whether there's an event with this label and time at this position.
+pub spec fn is_at(events: [Event], index: Int, label: Text, time: Int) -> Bool {
+  0 <= index < events.size and events[index].label == label and events[index].time == time
+}
+
+pub spec fn mentions(marks: [Mark], index: Int) -> Int { marks.count(mark => mark.index == index) }
