@@ -1,0 +1,54 @@
+// Slow, plain versions of the distance, which call none of the package's code, and inputs for them.
+import random
+import ./costs { Costs }
+import ./tracks { Event }
+
+// Tries every way of pairing the events, in whatever order they're given.
+pub fn cheapest_of_all(expected: [Event], observed: [Event], costs: Costs, delay: Int) -> i128 {
+  first = expected.first() else return i128(observed.size) * costs.unmatched
+  var best = cheapest_of_all(expected[1..], observed, costs, delay) + costs.unmatched
+  for at, partner in observed {
+    if partner.label != first.label { continue }
+    rest = cheapest_of_all(expected[1..], observed[..at] + observed[at + 1..], costs, delay)
+    best = min(best, rest + (i128(partner.time) - first.time - delay).abs() * costs.shift)
+  }
+
+  best
+}
+
+// Victor and Purpura's table, over the events in order of label and then time.
+pub fn textbook(expected: [Event], observed: [Event], costs: Costs, delay: Int) -> Int {
+  columns = observed.sorted_by(event => (event.label[..], event.time))
+  var above = List.filled_by(columns.size + 1, j => j * costs.unmatched)
+  for event in expected.sorted_by(event => (event.label[..], event.time)) {
+    var row: List<Int> = [above[0] + costs.unmatched]
+    for j, partner in columns {
+      dropped = min(above[j + 1], row[j]) + costs.unmatched
+      shifted = above[j] + (partner.time - event.time - delay).abs() * costs.shift
+      row.push(if event.label == partner.label { min(dropped, shifted) } else { dropped })
+    }
+
+    above = row
+  }
+
+  above[columns.size]
+}
+
+pub fn taps(times: [Int]) -> List<Event> { times.map(time => Event { label: "tap", time }) }
+
+// Has a tap at the position of each bit that's set.
+pub fn taps_of_bits(bits: Int) -> List<Event> {
+  taps(List.filled_by(16, time => time).filter(time => ((bits >> time) & 1) == 1))
+}
+
+// Up to `most` events in no order, at times from 0 to below `span`.
+pub fn scatter(edit rng: random.Rng, most: Int, span: Int, labels: Int) -> List<Event> {
+  List.filled_by(rng.below(most + 1), _ => Event {
+    label: "{rng.below(labels)}",
+    time: rng.below(span),
+  })
+}
+
+pub fn some_costs(edit rng: random.Rng) -> Costs {
+  Costs { shift: rng.below(5), unmatched: 1 + rng.below([3, 20, 300][rng.below(3)]) }
+}

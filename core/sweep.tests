@@ -1,0 +1,69 @@
+import random
+import ./model { cheapest_of_all, scatter, some_costs, taps, taps_of_bits, textbook }
+import ./tracks { Event, split }
+
+fn paired_times(marks: [Mark], is_paired: [Bool]) -> List<Int> {
+  List.filled_by(marks.size, at => at).filter(at => is_paired[at]).map(at => marks[at].time)
+}
+
+// Prices the sweep's choice, and checks that each pair saves something and the savings agree.
+fn swept_distance(expected: [Event], observed: [Event], costs: Costs, delay: Int) -> Int {
+  var distance = (expected.size + observed.size) * costs.unmatched
+  for track in split(expected, observed) {
+    choice = best_choice(track, costs, delay)
+    due = paired_times(track.expected, choice.expected)
+    seen = paired_times(track.observed, choice.observed)
+    expect due.size == seen.size
+
+    savings = List.filled_by(
+      due.size,
+      k => 2 * costs.unmatched - (seen[k] - due[k] - delay).abs() * costs.shift,
+    )
+    expect savings.all(saving => saving > 0)
+    expect savings.sum() == best_saving(track, costs, delay)
+    distance -= savings.sum()
+  }
+
+  distance
+}
+
+test "the nearest two events are parted if that lets all four pair" {
+  expect swept_distance(taps([0, 10]), taps([9, 19]), Costs { shift: 1, unmatched: 9 }, 0) == 18
+}
+
+test "a nearer event takes the place of an earlier one" {
+  track = split(taps([0, 10]), taps([8]))[0]
+  expect best_choice(track, Costs { shift: 1, unmatched: 9 }, 0).expected == [false, true]
+}
+
+test "every two rhythms of seven steps get the textbook's distance" {
+  costs = Costs { shift: 2, unmatched: each(1..6) }
+  rhythms = List.filled_by(128, bits => taps_of_bits(bits))
+  for expected in rhythms {
+    for observed in rhythms {
+      expect swept_distance(expected, observed, costs, 0) == textbook(expected, observed, costs, 0)
+    }
+  }
+}
+
+test "no pairing of a few events is cheaper" (seed: Int) {
+  var rng = random.new(seed)
+  expected = scatter(edit rng, 5, 20, 2)
+  observed = scatter(edit rng, 5, 20, 2)
+  costs = some_costs(edit rng)
+  delay = rng.below(11) - 5
+  expect swept_distance(expected, observed, costs, delay)
+    == cheapest_of_all(expected, observed, costs, delay)
+}
+
+test "longer sequences, crowded or sparse, get the textbook's distance" (seed: Int) {
+  var rng = random.new(seed)
+  span = [10, 200, 5000][rng.below(3)]
+  labels = 1 + rng.below(3)
+  expected = scatter(edit rng, 80, span, labels)
+  observed = scatter(edit rng, 80, span, labels)
+  costs = some_costs(edit rng)
+  delay = rng.below(span) - span / 2
+  expect swept_distance(expected, observed, costs, delay)
+    == textbook(expected, observed, costs, delay)
+}
