@@ -2,3 +2,63 @@
 // dropping events.
 
 pub module
+
+import ./core/comparison as comparisons
+import ./core/costs as prices
+import ./core/problem
+import ./core/tracks { split }
+
+pub type UnmatchedCost = prices.UnmatchedCost
+
+pub type ShiftCost = prices.ShiftCost
+
+pub type Event = tracks.Event
+pub type Costs = prices.Costs
+pub type Comparison = comparisons.Comparison
+pub type Pair = comparisons.Pair
+pub type Unmatched = comparisons.Unmatched
+pub type Problem = problem.Problem
+
+// Finds the cheapest way to turn the expected events into the observed ones. The events can be in
+// any order, and several can share a time.
+pub fn compare(expected: [Event], observed: [Event], costs: Costs, delay: Int = 0) -> Comparison
+    fails Problem {
+  // Every event is paired once or listed once as unmatched, and none is made up.
+  claim if succeeds {
+    every i in 0..expected.size { result.expected_mentions(i) == 1 }
+  }
+
+  claim if succeeds {
+    every i in 0..observed.size { result.observed_mentions(i) == 1 }
+  }
+
+  claim if succeeds { result.is_from(expected, observed) }
+
+  // Only equal labels pair, and only if that costs less than dropping both.
+  claim if succeeds {
+    every pair in result.pairs {
+      a = expected[pair.expected_index]
+      b = observed[pair.observed_index]
+      offset = b.time - a.time - result.delay
+      a.label == b.label and max(offset, -offset) * costs.shift < 2 * costs.unmatched
+    }
+  }
+
+  // The items have the caller's prices, and add up to the distance.
+  claim if succeeds {
+    result.costs == costs and result.is_priced() and result.adds_up()
+  }
+
+  claim if succeeds { result.delay == delay }
+
+  // If shifts cost something, nothing is refused but costs that wouldn't fit.
+  claim if fails {
+    (expected.size + observed.size) * costs.unmatched > Int.max_value() or costs.shift == 0
+  }
+
+  // No cost or saving is more than this, so they all fit if it does.
+  _ = (expected.size + observed.size).checked_mul(costs.unmatched) else fail Problem.costs_too_large
+
+  by_label = split(expected, observed)
+  comparisons.itemize(by_label, costs, delay, proof_only(expected), proof_only(observed))
+}

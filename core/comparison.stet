@@ -1,0 +1,195 @@
+// Itemizes the cheapest pairing at one delay.
+
+import ./costs { Costs }
+import ./problem { Problem }
+import ./sweep
+import ./tracks { Event, Mark, Track, are_tracks_of, is_at, mentions }
+
+// An expected event and the observed one that it's paired with. The indexes are their positions in
+// the caller's lists, and the times are as they were given.
+pub data Pair {
+  label: Text,
+  expected_index: Size,
+  expected_time: Int,
+  observed_index: Size,
+  observed_time: Int,
+  offset: Int,  // How late the observed event is after the delay is taken off. Negative is early.
+  cost: Int,
+}
+
+// An event that has no partner, with its position in the caller's list and its time as given.
+pub data Unmatched { label: Text, index: Size, time: Int, cost: Int }
+
+// How two sequences differ. Each list is in order of time, which for a pair is the expected time.
+pub data Comparison {
+  costs: Costs,
+  delay: Int,     // What was added to each expected time.
+  distance: Int,  // The sum of the costs in the three lists.
+  pairs: List<Pair>,
+  missing: List<Unmatched>,  // Expected, but not observed.
+  extra: List<Unmatched>,    // Observed, but not expected.
+}
+
+pub fn Comparison.early(self) -> List<Pair> { @pairs.filter(pair => pair.offset < 0) }
+pub fn Comparison.on_time(self) -> List<Pair> { @pairs.filter(pair => pair.offset == 0) }
+pub fn Comparison.late(self) -> List<Pair> { @pairs.filter(pair => pair.offset > 0) }
+
+// The distance on Victor and Purpura's scale, where an unmatched event costs 1.
+pub fn Comparison.victor_purpura(self) -> F64 { F64(@distance) / F64(@costs.unmatched) }
+
+// The two sequences are those that the tracks were split from.
+pub fn itemize(
+  tracks: [Track],
+  costs: Costs,
+  delay: Int,
+  expected: ProofOnly<[Event]>,
+  observed: ProofOnly<[Event]>,
+) -> Comparison {
+  proved require are_tracks_of(tracks, expected, observed)
+  claim if succeeds { result.costs == costs and result.delay == delay }
+  claim if succeeds {
+    result.is_from(expected, observed) and result.is_priced() and result.adds_up()
+  }
+
+  claim if succeeds {
+    every i in 0..expected.size { result.expected_mentions(i) == 1 }
+  }
+
+  claim if succeeds {
+    every i in 0..observed.size { result.observed_mentions(i) == 1 }
+  }
+
+  claim if fails { costs.shift == 0 }
+
+  var comparison = Comparison { costs, delay, distance: 0, pairs: [], missing: [], extra: [] }
+  for at, track in tracks {
+    invariant comparison.costs == costs and comparison.delay == delay
+    invariant comparison.is_from(expected, observed) and comparison.is_priced()
+    invariant every i: Int {
+      comparison.expected_mentions(i) == tracks[..at].sum(done => mentions(done.expected, i))
+    }
+
+    invariant every i: Int {
+      comparison.observed_mentions(i) == tracks[..at].sum(done => mentions(done.observed, i))
+    }
+
+    comparison.add_track(track, expected, observed)
+  }
+
+  comparison.pairs.sort_by(pair => (pair.expected_time, pair.expected_index))
+  comparison.missing.sort_by(event => (event.time, event.index))
+  comparison.extra.sort_by(event => (event.time, event.index))
+  comparison.distance = comparison.pairs.sum(pair => pair.cost)
+    + (comparison.missing.size + comparison.extra.size) * costs.unmatched
+  comparison
+}
+
+fn Comparison.add_track(
+  edit self,
+  track: Track,
+  expected: ProofOnly<[Event]>,
+  observed: ProofOnly<[Event]>,
+) {
+  proved require track.is_from(expected, observed), @is_from(expected, observed), @is_priced()
+  claim @costs == old @costs and @delay == old @delay
+  claim if succeeds { @is_from(expected, observed) and @is_priced() }
+  claim if succeeds {
+    every k: Int {
+      @expected_mentions(k) == (old self).expected_mentions(k) + mentions(track.expected, k)
+    }
+  }
+
+  claim if succeeds {
+    every k: Int {
+      @observed_mentions(k) == (old self).observed_mentions(k) + mentions(track.observed, k)
+    }
+  }
+
+  claim if fails { @costs.shift == 0 }
+
+  choice = sweep.best_choice(track, @costs, @delay)
+  var i = 0, j = 0
+  while i < track.expected.size or j < track.observed.size {
+    invariant 0 <= i <= track.expected.size and 0 <= j <= track.observed.size
+    invariant @is_from(expected, observed) and @is_priced()
+    invariant every k: Int {
+      @expected_mentions(k) == (old self).expected_mentions(k) + mentions(track.expected[..i], k)
+    }
+
+    invariant every k: Int {
+      @observed_mentions(k) == (old self).observed_mentions(k) + mentions(track.observed[..j], k)
+    }
+
+    if i < track.expected.size and (j == track.observed.size or not choice.expected[i]) {
+      @missing.push(Unmatched.new(track.label, track.expected[i], @costs))
+      i += 1
+    } else if i == track.expected.size or not choice.observed[j] {
+      @extra.push(Unmatched.new(track.label, track.observed[j], @costs))
+      j += 1
+    } else {
+      @pairs.push(Pair.new(track.label, track.expected[i], track.observed[j], @costs, @delay))
+      i += 1
+      j += 1
+    }
+  }
+}
+
+fn Unmatched.new(label: Str, mark: Mark, costs: Costs) -> Unmatched {
+  Unmatched { label, index: mark.index, time: mark.time, cost: costs.unmatched }
+}
+
+fn Pair.new(label: Str, expected: Mark, observed: Mark, costs: Costs, delay: Int) -> Pair {
+  offset = i128(observed.time) - expected.time - delay
+  cost = offset.abs() * costs.shift
+  if cost >= costs.full_saving() { panic("the sweep chose a pair that saves nothing") }
+
+  Pair {
+    label,
+    expected_index: expected.index,
+    expected_time: expected.time,
+    observed_index: observed.index,
+    observed_time: observed.time,
+    offset: Int.of(offset) else fail Problem.offset_too_large,
+    cost: Int(cost),
+  }
+}
+
+// How many times the comparison lists the expected event at this position.
+pub spec fn Comparison.expected_mentions(self, index: Int) -> Int {
+  @pairs.count(pair => pair.expected_index == index) + @missing.count(event => event.index == index)
+}
+
+// How many times the comparison lists the observed event at this position.
+pub spec fn Comparison.observed_mentions(self, index: Int) -> Int {
+  @pairs.count(pair => pair.observed_index == index) + @extra.count(event => event.index == index)
+}
+
+// Whether each event that's listed is one of these, with its own label and time.
+pub spec fn Comparison.is_from(self, expected: [Event], observed: [Event]) -> Bool {
+  (every pair in @pairs {
+    is_at(expected, pair.expected_index, pair.label, pair.expected_time)
+  })
+    and (every pair in @pairs {
+      is_at(observed, pair.observed_index, pair.label, pair.observed_time)
+    })
+    and (every event in @missing { is_at(expected, event.index, event.label, event.time) })
+    and (every event in @extra { is_at(observed, event.index, event.label, event.time) })
+}
+
+// Whether each item has the caller's price, and each pair costs less than dropping both its events.
+pub spec fn Comparison.is_priced(self) -> Bool {
+  (every pair in @pairs {
+    pair.offset == pair.observed_time - pair.expected_time - @delay
+      and pair.cost == max(pair.offset, -pair.offset) * @costs.shift
+      and pair.cost < 2 * @costs.unmatched
+  })
+    and (every event in @missing { event.cost == @costs.unmatched })
+    and (every event in @extra { event.cost == @costs.unmatched })
+}
+
+pub spec fn Comparison.adds_up(self) -> Bool {
+  @distance
+    == @pairs.sum(pair => pair.cost)
+      + @missing.sum(event => event.cost)
+      + @extra.sum(event => event.cost)
+}
