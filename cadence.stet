@@ -6,6 +6,7 @@ pub module
 import ./core/comparison as comparisons
 import ./core/costs as prices
 import ./core/problem
+import ./core/search
 import ./core/tracks { split }
 
 pub type UnmatchedCost = prices.UnmatchedCost
@@ -19,10 +20,30 @@ pub type Pair = comparisons.Pair
 pub type Unmatched = comparisons.Unmatched
 pub type Problem = problem.Problem
 
+// How much later than the expected events the observed ones are taken to be. The delay itself is
+// free, and can be negative. A search finds the one with the smallest distance. If several tie, it
+// takes the nearest to 0, and then the positive one.
+pub type Delay =
+  | fixed(Int)
+  | best
+  | best_between(Int, Int)  // Both ends are included.
+
+pub spec fn Delay.allows(self, amount: Int) -> Bool {
+  match self {
+    :fixed(only) => amount == only
+    :best => true
+    :best_between(low, high) => low <= amount <= high
+  }
+}
+
 // Finds the cheapest way to turn the expected events into the observed ones. The events can be in
 // any order, and several can share a time.
-pub fn compare(expected: [Event], observed: [Event], costs: Costs, delay: Int = 0) -> Comparison
-    fails Problem {
+pub fn compare(
+  expected: [Event],
+  observed: [Event],
+  costs: Costs,
+  delay: Delay = :fixed(0),
+) -> Comparison fails Problem {
   // Every event is paired once or listed once as unmatched, and none is made up.
   claim if succeeds {
     every i in 0..expected.size { result.expected_mentions(i) == 1 }
@@ -49,16 +70,25 @@ pub fn compare(expected: [Event], observed: [Event], costs: Costs, delay: Int = 
     result.costs == costs and result.is_priced() and result.adds_up()
   }
 
-  claim if succeeds { result.delay == delay }
+  claim if succeeds { delay.allows(result.delay) }
 
-  // If shifts cost something, nothing is refused but costs that wouldn't fit.
+  // If shifts cost something, nothing is refused but costs that wouldn't fit, or an empty range.
   claim if fails {
-    (expected.size + observed.size) * costs.unmatched > Int.max_value() or costs.shift == 0
+    (expected.size + observed.size) * costs.unmatched > Int.max_value()
+      or costs.shift == 0
+      or (delay is :best_between(low, high) and low > high)
   }
 
   // No cost or saving is more than this, so they all fit if it does.
   _ = (expected.size + observed.size).checked_mul(costs.unmatched) else fail Problem.costs_too_large
 
   by_label = split(expected, observed)
-  comparisons.itemize(by_label, costs, delay, proof_only(expected), proof_only(observed))
+  amount = match delay {
+    :fixed(only) => only
+    :best => search.best_delay(by_label, costs, Int.min_value(), Int.max_value())
+    :best_between(low, high) if low <= high => search.best_delay(by_label, costs, low, high)
+    :best_between(_, _) => fail Problem.empty_delay_range
+  }
+
+  comparisons.itemize(by_label, costs, amount, proof_only(expected), proof_only(observed))
 }

@@ -40,7 +40,7 @@ test "with free shifts, only the counts matter" {
 }
 
 test "a fixed delay is added to the expected times" {
-  found = compare(taps([0, 500]), taps([1000, 1510]), costs, 1000)
+  found = compare(taps([0, 500]), taps([1000, 1510]), costs, :fixed(1000))
   expect found.pairs.map(pair => (pair.expected_time, pair.offset)) == [(0, 0), (500, 10)]
 }
 
@@ -59,7 +59,7 @@ test "times and delays can be at the ends of Int's range" {
   observed = taps([each(ends), 0])
   delay = each(ends)
   prices = Costs { shift: each(1, 1 << 60), unmatched: Int.max_value() / 4 }
-  expect compare(expected, observed, prices, delay).distance
+  expect compare(expected, observed, prices, :fixed(delay)).distance
     == cheapest_of_all(expected, observed, prices, delay)
 }
 

@@ -1,0 +1,106 @@
+import cadence { Costs, Event, compare }
+import random
+import ../core/model { cheapest_of_all, scatter, some_costs, taps, taps_of_bits, textbook }
+
+const costs = Costs { shift: 1, unmatched: 50 }
+
+// Tries each delay in turn, and returns the smallest distance and its delay.
+fn best_of_each(
+  expected: [Event],
+  observed: [Event],
+  prices: Costs,
+  low: Int,
+  high: Int,
+) -> (Int, Int) {
+  trials =
+    List.filled_by(high - low + 1, k => (textbook(expected, observed, prices, low + k), low + k))
+  trials.min_by(((distance, delay)) => (distance, delay.abs(), -delay))
+    else panic("the range is empty")
+}
+
+test "a stray first tap doesn't mislead the search" {
+  found = compare(taps([0, 300, 1000]), taps([10, 7000, 7305, 7998]), costs, :best)
+  expect found.delay == 7000 and found.distance == 57
+  expect found.extra.map(event => event.time) == [10]
+}
+
+test "of equally good delays, the nearest to 0 wins, and then the positive one" {
+  expect compare(taps([0, 500]), taps([40, 560]), costs, :best).delay == 40
+  expect compare(taps([0, 500]), taps([-60, 460]), costs, :best).delay == -40
+  expect compare(taps([0, 500]), taps([-9, 509]), costs, :best).delay == 0
+  expect compare(taps([0]), taps([-300, 300]), costs, :best).delay == 300
+}
+
+test "if nothing can pair, the delay is as near to 0 as it's allowed to be" {
+  expect compare(taps([3]), [], costs, :best).delay == 0
+  expect compare(taps([3]), taps([9000]), costs, :best_between(5, 90)).delay == 5
+}
+
+test "a range includes its ends, and can't be empty" {
+  expect compare(taps([0]), taps([70]), costs, :best_between(-20, 20)).delay == 20
+  expect compare(taps([0]), taps([70]), costs, :best_between(4, 4)).delay == 4
+  expect compare([], [], costs, :best_between(1, 0)) fails :empty_delay_range
+}
+
+test "a pattern is found in a long recording that's stamped in nanoseconds since 1970" {
+  start = 1_800_000_000_000_000_000
+  recording = taps(List.filled_by(5000, k => start + k * k * 1000))
+  pattern = taps([3000, 3001, 3004, 4000].map(k => (k * k - 9_000_000) * 1000))
+  expect compare(pattern, recording, costs, :best).delay == start + 9_000_000_000
+  expect compare(recording, pattern, costs, :best).delay == -start - 9_000_000_000
+}
+
+test "the search reaches the ends of Int's range" {
+  ends = [Int.min_value(), -1, 3, Int.max_value()]
+  expected = taps([each(ends), each(ends)])
+  observed = taps([each(ends), each(ends)])
+  prices = Costs { shift: each(1, 1 << 60), unmatched: each(9, Int.max_value() / 4) }
+  found = compare(expected, observed, prices, :best)
+  expect found.distance == cheapest_of_all(expected, observed, prices, found.delay)
+
+  coincidences = expected.flat_map(a => observed.filter_map(b => b.time.checked_sub(a.time)))
+  for delay in coincidences + ends {
+    expect found.distance <= cheapest_of_all(expected, observed, prices, delay)
+  }
+}
+
+test "any times and costs get an answer that's no worse than at any other delay" (
+  due: [Int],
+  seen: [Int],
+  prices: Costs,
+  delay: Int,
+) {
+  if i128(due.size + seen.size) * prices.unmatched > Int.max_value() {
+    expect compare(taps(due), taps(seen), prices, :best) fails :costs_too_large
+  } else if prices.shift > 0 {
+    found = compare(taps(due), taps(seen), prices, :best)
+    expect found.distance <= compare(taps(due), taps(seen), prices, :fixed(delay)).distance
+  }
+}
+
+test "every two rhythms of five steps get the best delay" {
+  prices = Costs { shift: 2, unmatched: each(1..5) }
+  rhythms = List.filled_by(32, bits => taps_of_bits(bits))
+  for expected in rhythms {
+    for observed in rhythms {
+      found = compare(expected, observed, prices, :best)
+      expect (found.distance, found.delay) == best_of_each(expected, observed, prices, -9, 9)
+    }
+  }
+}
+
+test "the search agrees with trying each delay" (seed: Int) {
+  var rng = random.new(seed)
+  span = [8, 30, 90][rng.below(3)]
+  labels = 1 + rng.below(3)
+  expected = scatter(edit rng, 12, span, labels)
+  observed = scatter(edit rng, 12, span, labels)
+  prices = some_costs(edit rng)
+  found = compare(expected, observed, prices, :best)
+  expect (found.distance, found.delay) == best_of_each(expected, observed, prices, -span, span)
+
+  low = rng.below(2 * span) - span
+  high = low + rng.below(span)
+  bounded = compare(expected, observed, prices, :best_between(low, high))
+  expect (bounded.distance, bounded.delay) == best_of_each(expected, observed, prices, low, high)
+}
