@@ -70,7 +70,8 @@ pub fn compare(
     result.costs == costs and result.is_priced() and result.adds_up()
   }
 
-  claim if succeeds { delay.allows(result.delay) }
+  claim if succeeds and delay is :fixed(only) { result.delay == only }
+  tested claim if succeeds { delay.allows(result.delay) }
 
   // If shifts cost something, nothing is refused but costs that wouldn't fit, or an empty range.
   claim if fails {

@@ -13,6 +13,14 @@ pub data Costs { shift: ShiftCost, unmatched: UnmatchedCost }
 // What's saved by pairing two events that coincide, in place of dropping both.
 internal fn Costs.full_saving(self) -> Int { 2 * @unmatched }
 
+// The widest gap over which a pair still saves something. Free shifts have no such limit.
+internal fn Costs.reach(self) -> Int {
+  require @shift > 0
+  claim result * @shift < 2 * @unmatched <= (result + 1) * @shift
+
+  (@full_saving() - 1) / @shift
+}
+
 // What's left of a saving once a shift has been paid for. It's 0 if the shift isn't worth making.
 internal fn Costs.saving_after(self, saving: Int, gap: i128) -> Int {
   require saving >= 0, gap >= 0

@@ -104,3 +104,15 @@ test "the search agrees with trying each delay" (seed: Int) {
   bounded = compare(expected, observed, prices, :best_between(low, high))
   expect (bounded.distance, bounded.delay) == best_of_each(expected, observed, prices, low, high)
 }
+
+test "over a wide span, the search agrees with trying each delay that lines two events up" (
+  seed: Int,
+) {
+  var rng = random.new(seed)
+  expected = scatter(edit rng, 16, 1 << 40, 1)
+  observed = scatter(edit rng, 16, 1 << 40, 1)
+  prices = Costs { shift: 1, unmatched: 1 << (28 + rng.below(14)) }
+  delays = expected.flat_map(a => observed.map(b => b.time - a.time)) + [0]
+  least = delays.map(delay => textbook(expected, observed, prices, delay)).min()
+  expect compare(expected, observed, prices, :best).distance == least
+}
