@@ -5,6 +5,7 @@ pub module
 
 import ./core/comparison as comparisons
 import ./core/costs as prices
+import ./core/drift
 import ./core/problem
 import ./core/search
 import ./core/tracks { split }
@@ -18,6 +19,8 @@ pub type Costs = prices.Costs
 pub type Comparison = comparisons.Comparison
 pub type Pair = comparisons.Pair
 pub type Unmatched = comparisons.Unmatched
+pub type Drift = drift.Drift
+pub type Trend = drift.Trend
 pub type Problem = problem.Problem
 
 // How much later than the expected events the observed ones are taken to be. The delay itself is

@@ -1,6 +1,7 @@
 // Itemizes the cheapest pairing at one delay.
 
 import ./costs { Costs }
+import ./drift { Drift, Point, fit }
 import ./problem { Problem }
 import ./sweep
 import ./tracks { Event, Mark, Track, are_tracks_of, is_at, mentions }
@@ -33,6 +34,12 @@ pub data Comparison {
 pub fn Comparison.early(self) -> List<Pair> { @pairs.filter(pair => pair.offset < 0) }
 pub fn Comparison.on_time(self) -> List<Pair> { @pairs.filter(pair => pair.offset == 0) }
 pub fn Comparison.late(self) -> List<Pair> { @pairs.filter(pair => pair.offset > 0) }
+
+// How the pairs' offsets change over time. It's none if there are fewer than three pairs, or they
+// were all expected at one time. Events that have drifted too far to pair aren't part of it.
+pub fn Comparison.drift(self) -> Drift? {
+  fit(@pairs.map(pair => Point { time: pair.expected_time, offset: pair.offset }))
+}
 
 // The distance on Victor and Purpura's scale, where an unmatched event costs 1.
 pub fn Comparison.victor_purpura(self) -> F64 { F64(@distance) / F64(@costs.unmatched) }
