@@ -34,7 +34,7 @@ pub fn best_delay(tracks: [Track], costs: Costs, low: Int, high: Int) -> Int {
   search.best.delay
 }
 
-// It recurses at most 64 deep, since each level's ranges are under half as wide as the last one's.
+// allow(may-not-terminate): each level's ranges are under half as wide, so it's at most 64 deep.
 fn Search.explore(edit self, take ranges: List<Range>) {
   var waiting = Heap.of(ranges.into_filtered(range => @has_hope(range)), is_more_promising)
   while waiting.pop(is_more_promising) is some(popped) and @has_hope(popped) {
