@@ -96,3 +96,57 @@ pub fn compare(
 
   comparisons.itemize(by_label, costs, amount, proof_only(expected), proof_only(observed))
 }
+
+// A stored sequence. The name is only for the caller, and needn't be unique.
+pub data Sequence { name: Text, events: List<Event> }
+
+// How a stored sequence compares. `index` is its position among those that were given.
+pub data Ranked { index: Size, name: Text, comparison: Comparison }
+
+// Compares each stored sequence, as the expected events, with the observed ones, and lists them
+// from nearest to farthest. Ties keep their stored order. A search finds each sequence its own
+// delay.
+pub fn rank(
+  stored: [Sequence],
+  observed: [Event],
+  costs: Costs,
+  delay: Delay = :fixed(0),
+) -> List<Ranked> fails Problem {
+  // Each stored sequence is there once, with its own name and comparison.
+  claim if succeeds {
+    every i in 0..stored.size { result.count(entry => entry.index == i) == 1 }
+  }
+
+  claim if succeeds {
+    every entry in result { entry.is_from(stored, observed) }
+  }
+
+  // A farther one never comes before a nearer one.
+  claim if succeeds {
+    every i in 1..result.size {
+      result[i - 1].comparison.distance <= result[i].comparison.distance
+    }
+  }
+
+  var ranking = List<Ranked>()
+  for index, sequence in stored {
+    invariant every i in 0..stored.size {
+      ranking.count(entry => entry.index == i) == Int(i < index)
+    }
+
+    invariant every entry in ranking { entry.is_from(stored, observed) }
+
+    comparison = compare(sequence.events, observed, costs, delay)
+    ranking.push(Ranked { index, name: sequence.name, comparison })
+  }
+
+  ranking.sort_by_int(entry => entry.comparison.distance)
+  ranking
+}
+
+pub spec fn Ranked.is_from(self, stored: [Sequence], observed: [Event]) -> Bool {
+  @index < stored.size
+    and @name == stored[@index].name
+    and @comparison.is_from(stored[@index].events, observed)
+    and @comparison.adds_up()
+}
