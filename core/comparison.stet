@@ -1,5 +1,7 @@
 // Itemizes the cheapest pairing at one delay.
 
+part report
+
 import ./costs { Costs }
 import ./drift { Drift, Point, fit }
 import ./problem { Problem }

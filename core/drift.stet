@@ -20,6 +20,12 @@ pub data Drift {
   jitter: F64,
 }
 
+pub Drift is Shown {
+  fn text(self) -> Text {
+    "{@trend.name.replace("_", " ")}, {@total.to_fixed(1)} from first to last, jitter {@jitter.to_fixed(1)}"
+  }
+}
+
 pub data Point { time: Int, offset: Int }
 
 // It's none if the points are all at one time, or if there are fewer than three, since any two lie

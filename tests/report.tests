@@ -1,0 +1,17 @@
+import cadence { Costs, Event, compare }
+import ../core/model { taps }
+
+const costs = Costs { shift: 1, unmatched: 50 }
+
+test "a perfect match has only a summary" {
+  expect "{compare(taps([3]), taps([3]), costs)}" == """
+    distance 0 at delay 0
+    1 on time, 0 early, 0 late, 0 missing, 0 extra
+    drift: unknown
+    """
+}
+
+test "a label can't add a line to the report" {
+  report = "{compare([Event { label: "a\nb", time: 0 }], [], costs)}"
+  expect report.lines().size == 5
+}
