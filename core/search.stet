@@ -7,14 +7,13 @@
 // first, and discards each range that can't beat the best delay so far.
 
 import ./costs { Costs }
-import ./survey { Range, Survey }
+import ./survey { Peak, Range, Survey }
 import ./sweep
 import ./tracks { Track }
 
-// These only affect speed. A range is halved until each event that can pair has about this many
-// coincidences in it, and is then cut into parts that are this many to a pair's reach.
-const few_coincidences = 3
-const parts_per_reach = 8
+// A range is halved until each event that can pair has about this many coincidences in it, and then
+// those are bounded one by one. This only affects speed and memory.
+const few_coincidences = 4
 
 type Trial { delay: Int, saving: Int }
 type Search { tracks: [Track], costs: Costs, bounds: Survey, best: Trial }
@@ -30,28 +29,56 @@ pub fn best_delay(tracks: [Track], costs: Costs, low: Int, high: Int) -> Int {
   var search = Search { tracks, costs, bounds: Survey.new(tracks, costs), best }
   _ = search.try_delay(low)
   _ = search.try_delay(high)
-  search.explore(search.bounds.divide(low, high, i128(high) - low + 1))
+  if search.bounds.range(low, high) is some(whole) { search.explore(whole) }
   search.best.delay
 }
 
-// allow(may-not-terminate): each level's ranges are under half as wide, so it's at most 64 deep.
-fn Search.explore(edit self, take ranges: List<Range>) {
-  var waiting = Heap.of(ranges.into_filtered(range => @has_hope(range)), is_more_promising)
-  while waiting.pop(is_more_promising) is some(popped) and @has_hope(popped) {
-    range = @tightened(popped)
-    if range.low == range.high or not @has_hope(range) { continue }
-
-    var parts = @bounds.divide(range.low, range.high, part_width(range, @costs))
-    for edit part in parts { part.ceiling = min(part.ceiling, range.ceiling) }
-
-    // Many parts are settled at once. Left to wait behind the wide ranges, they'd fill the memory.
-    if parts.size > 2 {
-      @explore(parts)
+fn Search.explore(edit self, whole: Range) {
+  var waiting = Heap.of([whole], is_more_promising)
+  while waiting.pop(is_more_promising) is some(range) and @has_hope(range) {
+    if range.coincidences <= i128(range.most_pairs) * few_coincidences {
+      @settle(@tightened(range))
     } else {
-      for part in parts {
-        if @has_hope(part) { waiting.push(part, is_more_promising) }
-      }
+      @halve(@tightened(range), edit waiting)
     }
+  }
+}
+
+// Finishes a narrow range. If its pieces waited behind the wide ones, they'd fill the memory.
+fn Search.settle(edit self, narrow: Range) {
+  if not @has_hope(narrow) { return }
+  peaks = @bounds.peaks(narrow.low, narrow.high)
+
+  // Unless events compete for partners, a peak's ceiling is exact, and this rules out the others.
+  if peaks.max_by(peak => peak_hope(peak).merit()) is some(top) and peak_hope(top).beats(@best) {
+    _ = @try_delay(top.delay)
+  }
+
+  var waiting = Heap<Range>()
+  for run in peaks.split_where(peak => not peak_hope(peak).beats(@best)) {
+    top = run.max_by(peak => peak.ceiling) else continue
+    piece = Range {
+      ..narrow,
+      low: run[0].delay,
+      high: run[run.size - 1].delay,
+      ceiling: top.ceiling,
+    }
+
+    waiting.push(piece, is_more_promising)
+  }
+
+  while waiting.pop(is_more_promising) is some(range) and @has_hope(range) {
+    @halve(@tightened(range), edit waiting)
+  }
+}
+
+// Queues each half of a range that might beat the best so far.
+fn Search.halve(self, range: Range, edit waiting: Heap<Range>) {
+  if range.low == range.high or not @has_hope(range) { return }
+  for (low, high) in [(range.low, middle(range)), (middle(range) + 1, range.high)] {
+    var half = @bounds.range(low, high) else continue
+    half.ceiling = min(half.ceiling, range.ceiling)
+    if @has_hope(half) { waiting.push(half, is_more_promising) }
   }
 }
 
@@ -84,6 +111,8 @@ fn hope(range: Range) -> Trial {
   Trial { delay: nearest_zero(range.low, range.high), saving: range.ceiling }
 }
 
+fn peak_hope(peak: Peak) -> Trial { Trial { delay: peak.delay, saving: peak.ceiling } }
+
 fn is_more_promising(a: Range, b: Range) -> Bool { hope(a).beats(hope(b)) }
 
 fn middle(range: Range) -> Int { Int((i128(range.low) + range.high).floor_div(2)) }
@@ -95,12 +124,4 @@ fn slack(range: Range, costs: Costs) -> Int? {
   per_pair = try Int.of((i128(range.high) - middle(range)) * costs.shift)
   total = try per_pair.checked_mul(range.most_pairs)
   if total < range.ceiling { total } else { none }
-}
-
-// It's at most half the range, and makes no more parts than there are coincidences to fill them.
-fn part_width(range: Range, costs: Costs) -> i128 {
-  span = i128(range.high) - range.low
-  half = span / 2 + 1
-  if range.coincidences > i128(range.most_pairs) * few_coincidences { return half }
-  min(half, max(i128(costs.reach() / parts_per_reach), span / range.coincidences + 1))
 }

@@ -1,7 +1,7 @@
-// Bounds what can be saved over a whole range of delays.
+// Bounds what many delays can save, far more cheaply than trying each.
 //
-// It lets each event of a track's shorter side choose its own delay in the range, and its nearest
-// partner, even if another event wants the same one. No real pairing can do better.
+// It lets each event of a track's shorter side choose its nearest partner, even if another event
+// wants the same one. No real pairing can do better.
 
 import ./costs { Costs }
 import ./tracks { Mark, Track }
@@ -9,6 +9,12 @@ import ./tracks { Mark, Track }
 // The delays from `low` to `high`, both included. None of them saves more than `ceiling`, or makes
 // more than `most_pairs` pairs. A coincidence is two events of a track that one of them lines up.
 pub data Range { low: Int, high: Int, ceiling: Int, most_pairs: Int, coincidences: i128 }
+
+// One delay, which saves no more than `ceiling`.
+pub data Peak { delay: Int, ceiling: Int }
+
+// What one pair saves at the delays from `from` to `to`. It falls away on both sides of `top`.
+type Tent { from: Int, top: Int, to: Int, height: Int }
 
 // A track's times, in order. A chooser coincides with a partner at the delay `partner - chooser`.
 type Lane { choosers: List<Int>, partners: List<Int> }
@@ -33,67 +39,111 @@ fn times(marks: [Mark]) -> List<Int> { marks.map(mark => mark.time) }
 // the smallest Int be mirrored too.
 fn mirrored_times(marks: [Mark]) -> List<Int> { marks.reversed().map(mark => -1 - mark.time) }
 
-// Cuts the delays from `low` to `high` into parts of one width, and bounds each. Every part is
-// narrowed to its outermost coincidences, and left out if it has none.
-pub fn Survey.divide(self, low: Int, high: Int, width: i128) -> List<Range> {
-  require low <= high, width >= 1
-
-  empty = Range {
-    low: Int.max_value(),
-    high: Int.min_value(),
-    ceiling: 0,
-    most_pairs: 0,
-    coincidences: 0,
-  }
-
-  var parts = List.filled(Int((i128(high) - low) / width) + 1, empty)
-  for lane in @lanes { lane.add_to(edit parts, low, high, width, @costs) }
-  parts.retain(part => part.coincidences > 0)
-  parts
+// Bounds a range of delays, in which each chooser may use a different one. The range is narrowed to
+// its outermost coincidences, and is none if there aren't any.
+pub fn Survey.range(self, low: Int, high: Int) -> Range? {
+  var range = Range { low: high, high: low, ceiling: 0, most_pairs: 0, coincidences: 0 }
+  for lane in @lanes { lane.add_to(edit range, low, high, @costs) }
+  if range.coincidences > 0 { range } else { none }
 }
 
-// A chooser jumps over the parts where no partner is in reach. So when few events are near each
-// other, many parts cost little more than two do.
-fn Lane.add_to(self, edit parts: [Range], low: Int, high: Int, width: i128, costs: Costs) {
-  reach = costs.reach()
-  full_saving = costs.full_saving()
-  var first = 0
+fn Lane.add_to(self, edit range: Range, low: Int, high: Int, costs: Costs) {
+  // The partners from `start` to before `end` are those that a chooser can coincide with.
+  var start = 0, end = 0
   for chooser in @choosers {
-    origin = i128(chooser) + low
-    limit = i128(chooser) + high
-    first = first_not_before(@partners, first, origin)
+    from = i128(chooser) + low
+    to = i128(chooser) + high
+    start = first_not_before(@partners, start, from)
+    end = first_not_before(@partners, max(start, end), to + 1)
 
-    // The partners from `start` to before `end` are those that it coincides with in this part.
-    var at = 0, start = first
-    while at < parts.size {
-      from = origin + width * at
-      to = min(from + width - 1, limit)
-      end = first_not_before(@partners, start, to + 1)
-      next = if @partners.get(end) is some(time) { i128(time) } else { limit + reach + 1 }
+    var gap = i128.max_value()
+    if start < end {
+      gap = 0
+      range.low = min(range.low, @partners[start] - chooser)
+      range.high = max(range.high, @partners[end - 1] - chooser)
+      range.coincidences += end - start
+    } else {
+      if @partners.get(start) is some(after) { gap = after - to }
+      if @partners.get(start - 1) is some(before) { gap = min(gap, from - before) }
+    }
 
-      edit part = parts[at]
-      var gap = next - to
-      if start < end {
-        gap = 0
-        part.low = min(part.low, @partners[start] - chooser)
-        part.high = max(part.high, @partners[end - 1] - chooser)
-        part.coincidences += end - start
-      } else if start > 0 {
-        gap = min(gap, from - @partners[start - 1])
+    saving = costs.saving_after(costs.full_saving(), gap)
+    range.ceiling += saving
+    range.most_pairs += Int(saving > 0)
+  }
+}
+
+// Bounds each delay in a range at which there's a coincidence, in order. The range's ends may be
+// listed too. It takes time and memory for each coincidence.
+pub fn Survey.peaks(self, low: Int, high: Int) -> List<Peak> {
+  var tents = List<Tent>()
+  for lane in @lanes { lane.add_tents(edit tents, low, high, @costs) }
+  heights_at_tops(tents, @costs.shift)
+}
+
+// Gives each chooser a tent for each partner, over the delays at which that's its nearest one.
+fn Lane.add_tents(self, edit tents: List<Tent>, low: Int, high: Int, costs: Costs) {
+  reach = costs.reach()
+  var start = 0
+  for chooser in @choosers {
+    start = first_not_before(@partners, start, i128(chooser) + low)
+
+    var uncovered = i128(low)
+    for at in max(start - 1, 0)..@partners.size {
+      delay = i128(@partners[at]) - chooser
+      from = max(uncovered, delay - reach)
+      if from > high { break }
+
+      var to = min(delay + reach, i128(high))
+      if @partners.get(at + 1) is some(next) {
+        if next == @partners[at] { continue }  // Partners at one time share a tent.
+        to = min(to, delay + (i128(next) - @partners[at]) / 2)
       }
 
-      start = end
-      if gap <= reach {
-        part.ceiling += full_saving - Int(gap) * costs.shift
-        part.most_pairs += 1
-        at += 1
-      } else if next - reach <= limit {
-        at = Int((next - reach - origin) / width)
-      } else {
-        break
-      }
+      if from > to { continue }
+
+      top = delay.clamp(from, to)
+      height = costs.saving_after(costs.full_saving(), (top - delay).abs())
+      tents.push(Tent { from: Int(from), top: Int(top), to: Int(to), height })
+      uncovered = to + 1
     }
   }
+}
+
+// Adds up all the tents at each one's top.
+fn heights_at_tops(take tents: List<Tent>, slope: Int) -> List<Peak> {
+  tents.sort_by_int(tent => tent.top)
+  var opening = copy tents, closing = copy tents
+  opening.sort_by_int(tent => tent.from)
+  closing.sort_by_int(tent => tent.to)
+
+  // The distances from a delay to the tops of the open tents add up to `base + lean * delay`.
+  var heights = i128(0), base = i128(0), lean = 0
+  var peaks = List<Peak>(), opened = 0, closed = 0
+  for passed in tents {
+    delay = passed.top
+    while opening.get(opened) is some(tent) and tent.from <= delay {
+      heights += tent.height
+      base += tent.top
+      lean -= 1
+      opened += 1
+    }
+
+    base -= 2 * i128(delay)
+    lean += 2
+    while closing.get(closed) is some(tent) and tent.to < delay {
+      heights -= tent.height
+      base += tent.top
+      lean -= 1
+      closed += 1
+    }
+
+    if peaks.last()?.delay != delay {
+      peaks.push(Peak { delay, ceiling: Int(heights - (base + i128(lean) * delay) * slope) })
+    }
+  }
+
+  peaks
 }
 
 // Finds the first time from `start` on that's at least `wanted`. It takes strides that double,

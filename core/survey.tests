@@ -2,26 +2,32 @@ import random
 import ./model { scatter, textbook }
 import ./tracks { split }
 
-test "the parts hold every coincidence, and no delay saves more than its part's ceiling" (
-  seed: Int,
-) {
+test "every coincidence is covered, and no delay saves more than its ceiling" (seed: Int) {
   var rng = random.new(seed)
   expected = scatter(edit rng, 8, 100, 2)
   observed = scatter(edit rng, 8, 100, 2)
   costs = Costs { shift: 1 + rng.below(3), unmatched: 1 + rng.below(12) }
   low = rng.below(120) - 100
-  high = low + rng.below(150)
-  width = 1 + rng.below(20)
-  parts = Survey.new(split(expected, observed), costs).divide(low, high, width)
+  high = low + rng.below([20, 150][rng.below(2)])
+  bounds = Survey.new(split(expected, observed), costs)
 
+  all_unmatched = (expected.size + observed.size) * costs.unmatched
   gaps = expected.flat_map(a => observed.filter(b => b.label == a.label).map(b => b.time - a.time))
-  expect parts.sum(part => part.coincidences) == gaps.count(gap => low <= gap <= high)
-  for part in parts {
-    expect low <= part.low <= part.high <= high and part.high - part.low < width
-    expect gaps.has(part.low) and gaps.has(part.high)
-    expect part.coincidences == gaps.count(gap => part.low <= gap <= part.high)
+  inside = gaps.filter(gap => low <= gap <= high)
 
-    floor = (expected.size + observed.size) * costs.unmatched - part.ceiling
-    for delay in part.low..=part.high { expect textbook(expected, observed, costs, delay) >= floor }
+  peaks = bounds.peaks(low, high)
+  delays = peaks.map(peak => peak.delay)
+  expect delays.is_sorted() and inside.all(gap => delays.has(gap))
+  for peak in peaks {
+    expect inside.has(peak.delay) or peak.delay == low or peak.delay == high
+    expect all_unmatched - textbook(expected, observed, costs, peak.delay) <= peak.ceiling
+  }
+
+  expect (bounds.range(low, high) is none) == inside.is_empty()
+  range = bounds.range(low, high) else return
+  expect range.low == inside.min() and range.high == inside.max()
+  expect range.coincidences == inside.size
+  for delay in low..=high {
+    expect all_unmatched - textbook(expected, observed, costs, delay) <= range.ceiling
   }
 }

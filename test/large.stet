@@ -64,6 +64,13 @@ fn main() {
     () => compare(chord, replay(chord), costs, :best).distance == 1_200_000,
   )
 
+  // Beside these gaps the tolerance is tiny, so each of nine million coincidences makes one pair.
+  var rng = random.new(3)
+  clicks = List.filled_by(6000, _ => Event { label: "click", time: rng.below(1 << 60) })
+  check("3000 unrelated events, far apart", () => {
+    compare(clicks[..3000], clicks[3000..], costs, :best).distance == 5998 * costs.unmatched
+  })
+
   stored = List.filled_by(500, seed => Sequence { name: "{seed}", events: recording(100, 2, seed) })
   played = replay(stored[321].events)
   check("ranking 500 sequences of 100", () => rank(stored, played, costs, :best)[0].index == 321)
