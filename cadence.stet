@@ -128,6 +128,15 @@ pub fn rank(
     }
   }
 
+  // It refuses no more than `compare` does.
+  claim if fails {
+    (any sequence in stored {
+      (sequence.events.size + observed.size) * costs.unmatched > Int.max_value()
+    })
+      or costs.shift == 0
+      or (delay is :best_between(low, high) and low > high)
+  }
+
   var ranking = List<Ranked>()
   for index, sequence in stored {
     invariant every i in 0..stored.size {
