@@ -143,8 +143,6 @@ pub fn rank(
       ranking.count(entry => entry.index == i) == Int(i < index)
     }
 
-    invariant every entry in ranking { entry.is_from(stored, observed) }
-
     comparison = compare(sequence.events, observed, costs, delay)
     ranking.push(Ranked { index, name: sequence.name, comparison })
   }

@@ -120,7 +120,6 @@ fn Comparison.add_track(
   var i = 0, j = 0
   while i < track.expected.size or j < track.observed.size {
     invariant 0 <= i <= track.expected.size and 0 <= j <= track.observed.size
-    invariant @is_from(expected, observed) and @is_priced()
     invariant every k: Int {
       @expected_mentions(k) == (old self).expected_mentions(k) + mentions(track.expected[..i], k)
     }

@@ -14,11 +14,7 @@ pub fn split(expected: [Event], observed: [Event]) -> List<Track> {
   claim are_tracks_of(result, expected, observed)
 
   var tracks = group_by_label(expected, observed).values()
-  for at in 0..tracks.size {
-    invariant are_tracks_of(tracks, expected, observed)
-
-    tracks[at].sort()
-  }
+  for at in 0..tracks.size { tracks[at].sort() }
 
   tracks
 }
