@@ -13,3 +13,10 @@
 5. No other way of pairing my events costs less than the distance.
 6. No delay that I allowed gives a smaller distance than the one that was found.
 7. A ranking has each stored sequence once, and never puts a farther one before a nearer one.
+
+## Other rules
+- If several pairings cost the same, the same input always gets the same one, but which one isn't promised. With free shifts, it needn't pair the nearest events.
+- Labels are compared byte for byte, and may be empty.
+- Events at one time are listed in the order in which they were given.
+- If one stored sequence can't be compared, the whole ranking fails. With nothing stored, the ranking is empty, whatever the costs and the delay are.
+- A printed comparison has no rows for events that were on time, and replaces control characters in labels.

@@ -10,12 +10,10 @@ import ./core/problem
 import ./core/search
 import ./core/tracks { split }
 
-pub type UnmatchedCost = prices.UnmatchedCost
-
-pub type ShiftCost = prices.ShiftCost
-
 pub type Event = tracks.Event
 pub type Costs = prices.Costs
+pub type ShiftCost = prices.ShiftCost
+pub type UnmatchedCost = prices.UnmatchedCost
 pub type Comparison = comparisons.Comparison
 pub type Pair = comparisons.Pair
 pub type Unmatched = comparisons.Unmatched
