@@ -1,8 +1,10 @@
 // Summarizes how the offsets of a comparison's pairs change over time, by a least-squares line.
 
+import big { Integer }
+
 // A drift is only called one if it's this many standard errors, so that jitter seldom passes for
 // it.
-const standard_errors = 3.0
+const standard_errors = 3
 
 // Whether the observed events get later and later, or earlier and earlier.
 pub type Trend = steady | falling_behind | running_ahead
@@ -36,34 +38,53 @@ pub fn fit(points: [Point]) -> Drift? {
   last = try points.max_by(point => point.time)
   if first.time == last.time { return none }
 
-  // Subtracting before converting keeps the low digits of large timestamps.
-  (_, times) = centered(points.map(point => difference(point.time, first.time)))
-  (mean, offsets) = centered(points.map(point => difference(point.offset, first.offset)))
+  // This stays in whole numbers up to each figure's last division. Whole offsets often put a line
+  // exactly on the edge of a trend, where a float's rounding could tip it either way.
+  spread = covariation(points, point => point.time, point => point.time)
+  rise = covariation(points, point => point.time, point => point.offset)
+  variation = covariation(points, point => point.offset, point => point.offset)
+  misfit = variation.mul(spread).sub(rise.pow(2))
+  whole_rise = rise.mul(Integer.from_i128(i128(last.time) - first.time))
+  count = Integer.from_int(points.size)
 
-  spread = times.sum(time => time * time)
-  rate = List.filled_by(points.size, i => times[i] * offsets[i]).sum() / spread
-  misfit = List.filled_by(points.size, i => (offsets[i] - rate * times[i]).powi(2)).sum()
-  rate_error = (misfit / F64(points.size - 2) / spread).sqrt()
-  total = rate * difference(last.time, first.time)
+  // A change of one unit can come from rounding times to whole numbers.
+  is_over_a_unit = whole_rise.abs().compare(spread) > 0
+  stands_out =
+    rise.pow(2).mul_int(points.size - 2).compare(misfit.mul_int(standard_errors.pow(2))) > 0
+  direction: Trend = if rise.negative { :running_ahead } else { :falling_behind }
   Drift {
-    trend: trend_of(rate, rate_error, total),
-    rate,
-    total,
-    mean_offset: F64(first.offset) + mean,
-    jitter: (misfit / F64(points.size)).sqrt(),
+    trend: if is_over_a_unit and stands_out { direction } else { :steady },
+    rate: ratio(rise, spread),
+    total: ratio(whole_rise, spread),
+    mean_offset: ratio(exact_sum(points, point => point.offset), count),
+    jitter: ratio(misfit, spread.mul(count.pow(2))).sqrt(),
   }
 }
 
-// A change of one unit can come from rounding times to whole numbers.
-fn trend_of(rate: F64, rate_error: F64, total: F64) -> Trend {
-  if total.abs() <= 1.0 or rate.abs() <= standard_errors * rate_error { return :steady }
-  if rate > 0.0 { :falling_behind } else { :running_ahead }
+// The covariance of x and y, times the square of the number of points.
+fn covariation(points: [Point], x: fn(Point) -> Int, y: fn(Point) -> Int) -> Integer {
+  sum_x = exact_sum(points, point => x(point))
+  sum_y = exact_sum(points, point => y(point))
+  products = exact_sum(points, point => i128(x(point)) * y(point))
+  products.mul_int(points.size).sub(sum_x.mul(sum_y))
 }
 
-fn difference(a: Int, b: Int) -> F64 { F64(i128(a) - b) }
+// Big numbers are slow, so terms are gathered in an i128 for as long as they fit.
+fn exact_sum(points: [Point], term_of: fn(Point) -> i128) -> Integer {
+  var total = Integer.from_int(0), batch = i128(0)
+  for point in points {
+    term = term_of(point)
+    if batch.checked_add(term) is some(sum) {
+      batch = sum
+    } else {
+      total = total.add(Integer.from_i128(batch))
+      batch = term
+    }
+  }
 
-// Returns the mean, and the values less their mean.
-fn centered(values: [F64]) -> (F64, List<F64>) {
-  mean = values.sum() / F64(values.size)
-  (mean, values.map(value => value - mean))
+  total.add(Integer.from_i128(batch))
+}
+
+fn ratio(dividend: Integer, divisor: Integer) -> F64 {
+  dividend.divide_to_float(divisor) else panic("a line through two different times is finite")
 }

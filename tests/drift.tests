@@ -1,4 +1,4 @@
-import cadence { Costs, Drift, compare }
+import cadence { Costs, Drift, Event, Trend, compare }
 import random
 import ../core/model { taps }
 
@@ -64,4 +64,113 @@ test "a line can span all of time" {
   expected = taps([Int.min_value(), 0, Int.max_value()])
   observed = taps([Int.min_value() + 9, 0, Int.max_value() - 9])
   expect compare(expected, observed, costs).drift() is some(drift) and is_near(drift.total, -18.0)
+}
+
+// Each event has its own label and shifts are free, so all of them pair, with just these offsets.
+fn drift_through(times: [Int], offsets: [Int]) -> Drift? {
+  expected = List.filled_by(times.size, k => Event { label: "{k}", time: times[k] })
+  observed = List.filled_by(times.size, k => Event { label: "{k}", time: times[k] + offsets[k] })
+  compare(expected, observed, Costs { shift: 0, unmatched: 1 }).drift()
+}
+
+// The covariance times the square of the size, from the differences between each two points.
+fn covariation(xs: [Int], ys: [Int]) -> i128 {
+  var sum = i128(0)
+  for j in 0..xs.size {
+    for i in 0..j { sum += i128(xs[j] - xs[i]) * (ys[j] - ys[i]) }
+  }
+
+  sum
+}
+
+// Least squares in whole numbers. Only the last division of each figure is rounded.
+fn exact_drift(times: [Int], offsets: [Int]) -> Drift? {
+  spread = covariation(times, times)
+  if times.size < 3 or spread == 0 { return none }
+
+  rise = covariation(times, offsets)
+  misfit = covariation(offsets, offsets) * spread - rise * rise
+  span = (try times.max()) - (try times.min())
+  is_trend = rise.abs() * span > spread and rise * rise * (times.size - 2) > 9 * misfit
+  Drift {
+    trend: if not is_trend { :steady } else if rise > 0 { :falling_behind } else { :running_ahead },
+    rate: F64(rise) / F64(spread),
+    total: F64(rise * span) / F64(spread),
+    mean_offset: F64(offsets.sum()) / F64(times.size),
+    jitter: (F64(misfit) / F64(spread)).sqrt() / F64(times.size),
+  }
+}
+
+fn expect_exact_drift(times: [Int], offsets: [Int]) {
+  exact = exact_drift(times, offsets) else {
+    expect drift_through(times, offsets) is none
+    return
+  }
+
+  found = drift_through(times, offsets) else panic("the model has a line")
+  expect found.trend == exact.trend
+  expect is_near(found.rate, exact.rate) and is_near(found.total, exact.total)
+  expect is_near(found.mean_offset, exact.mean_offset) and is_near(found.jitter, exact.jitter)
+}
+
+test "a line that moves by exactly one unit is steady, and by two is a trend" {
+  (step, trend) = each(
+    (1, Trend.steady),
+    (-1, Trend.steady),
+    (2, Trend.falling_behind),
+    (-2, Trend.running_ahead),
+  )
+  before = each(1..6)
+  after = each(2..6)
+  for gap in 1..50 {
+    times = List.filled(before, 0) + List.filled(after, gap)
+    offsets = List.filled(before, 0) + List.filled(after, step)
+    expect (gap, drift_through(times, offsets)?.trend) == (gap, trend)
+  }
+}
+
+test "every five small offsets get the exact drift" {
+  times = each([0, 1, 2, 3, 4], [0, 0, 7, 7, 7], [30, 10, 0, 10, 20])
+  for code in 0..1024 {
+    expect_exact_drift(times, List.filled_by(5, k => (code >> (2 * k)) & 3))
+  }
+}
+
+test "a noisy line gets the exact drift" (seed: Int) {
+  var rng = random.new(seed)
+  start = [0, -(1 << 62), 1_800_000_000_000_000_000][rng.below(3)]
+  span = [2, 10, 100_000][rng.below(3)]
+  rise = [0, 2, -3, 500, -500][rng.below(5)]
+  noise = [1, 2, 400][rng.below(3)]
+  times = List.filled_by(rng.below(40), _ => start + rng.below(span))
+  expect_exact_drift(times, times.map(time => (time - start) * rise / span + rng.below(noise)))
+}
+
+test "a line that moves by a hair over one unit is a trend, and by a hair under is steady" {
+  far = 1 << 60
+  offsets = [0, 0, 1, 1]
+  expect drift_through([0, 1, far, far], offsets)?.trend == :falling_behind
+  expect drift_through(
+    List.filled(1000, 0) + [far, far],
+    List.filled_by(1002, k => Int(k >= 999)),
+  )?.trend == :steady
+}
+
+test "a rate of exactly three standard errors is steady" {
+  // The means are 15 apart, and the standard error of that is 5.
+  gap = each(1..50)
+  expect drift_through([0, 0, gap, gap], [-3, 3, 11, 19])?.trend == :steady
+  expect drift_through([0, 0, gap, gap], [-3, 3, 12, 20])?.trend == :falling_behind
+}
+
+test "offsets can be as large as times" {
+  far = Int.max_value()
+  drift = drift_through([-far, -far, far, far], [far, far, -far, -far])
+  expect drift == Drift {
+    trend: :running_ahead,
+    rate: -1.0,
+    total: -2.0 * F64(far),
+    mean_offset: 0.0,
+    jitter: 0.0,
+  }
 }
