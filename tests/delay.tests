@@ -4,7 +4,13 @@ import ../core/model { cheapest_of_all, scatter, some_costs, taps, taps_of_bits,
 
 const costs = Costs { shift: 1, unmatched: 50 }
 
-// Tries each delay in turn, and returns the smallest distance and its delay.
+// Tries each of these delays, and returns the smallest distance and the delay that wins its tie.
+fn best_of(expected: [Event], observed: [Event], prices: Costs, delays: [Int]) -> (Int, Int) {
+  trials = delays.map(delay => (textbook(expected, observed, prices, delay), delay))
+  trials.min_by(((distance, delay)) => (distance, delay.abs(), -delay))
+    else panic("there are no delays")
+}
+
 fn best_of_each(
   expected: [Event],
   observed: [Event],
@@ -12,10 +18,7 @@ fn best_of_each(
   low: Int,
   high: Int,
 ) -> (Int, Int) {
-  trials =
-    List.filled_by(high - low + 1, k => (textbook(expected, observed, prices, low + k), low + k))
-  trials.min_by(((distance, delay)) => (distance, delay.abs(), -delay))
-    else panic("the range is empty")
+  best_of(expected, observed, prices, List.filled_by(high - low + 1, k => low + k))
 }
 
 test "a stray first tap doesn't mislead the search" {
@@ -113,6 +116,25 @@ test "over a wide span, the search agrees with trying each delay that lines two 
   observed = scatter(edit rng, 16, 1 << 40, 1)
   prices = Costs { shift: 1, unmatched: 1 << (28 + rng.below(14)) }
   delays = expected.flat_map(a => observed.map(b => b.time - a.time)) + [0]
-  least = delays.map(delay => textbook(expected, observed, prices, delay)).min()
-  expect compare(expected, observed, prices, :best).distance == least
+  found = compare(expected, observed, prices, :best)
+  expect (found.distance, found.delay) == best_of(expected, observed, prices, delays)
+}
+
+test "on a coarse grid over a wide span, where many delays tie, the search takes the right one" (
+  seed: Int,
+) {
+  var rng = random.new(seed)
+  step = 1 + rng.below(1 << 40)
+  expected = scatter(edit rng, 10, 20, 2).map(event => Event { ..event, time: event.time * step })
+  observed = scatter(edit rng, 10, 20, 2).map(event => Event { ..event, time: event.time * step })
+  prices = Costs { shift: 1, unmatched: 1 + step * rng.below(4) / 2 }
+  grid = List.filled_by(41, k => (k - 20) * step)
+  found = compare(expected, observed, prices, :best)
+  expect (found.distance, found.delay) == best_of(expected, observed, prices, grid)
+
+  low = rng.below(30 * step) - 20 * step
+  high = low + rng.below(20 * step)
+  allowed = grid.filter(delay => low <= delay <= high) + [low, high]
+  bounded = compare(expected, observed, prices, :best_between(low, high))
+  expect (bounded.distance, bounded.delay) == best_of(expected, observed, prices, allowed)
 }
