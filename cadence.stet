@@ -37,6 +37,34 @@ pub spec fn Delay.allows(self, amount: Int) -> Bool {
   }
 }
 
+pub spec fn Delay.is_empty(self) -> Bool { self is :best_between(low, high) and low > high }
+
+// The delay that's used if all the allowed ones tie, as they do when shifts are free.
+pub spec fn Delay.nearest_zero(self) -> Int {
+  match self {
+    :fixed(only) => only
+    :best => 0
+    :best_between(low, high) => if low > 0 { low } else { min(high, 0) }
+  }
+}
+
+// Whether the input has the fault that the problem names.
+pub spec fn is_caused(
+  refusal: Problem,
+  expected: [Event],
+  observed: [Event],
+  costs: Costs,
+  delay: Delay,
+) -> Bool {
+  match refusal {
+    :costs_too_large => (expected.size + observed.size) * costs.unmatched > Int.max_value()
+    :empty_delay_range => delay.is_empty()
+    :offset_too_large => {
+      costs.shift == 0 and comparisons.has_huge_offset(expected, observed, delay.nearest_zero())
+    }
+  }
+}
+
 // Finds the cheapest way to turn the expected events into the observed ones. The events can be in
 // any order, and several can share a time.
 pub fn compare(
@@ -74,12 +102,10 @@ pub fn compare(
   claim if succeeds and delay is :fixed(only) { result.delay == only }
   tested claim if succeeds { delay.allows(result.delay) }
 
-  // If shifts cost something, nothing is refused but costs that wouldn't fit, or an empty range.
-  claim if fails {
-    (expected.size + observed.size) * costs.unmatched > Int.max_value()
-      or costs.shift == 0
-      or (delay is :best_between(low, high) and low > high)
-  }
+  // A refusal names a fault that the input has, and two of those faults are always refused.
+  claim if fails Problem(refusal) { is_caused(refusal, expected, observed, costs, delay) }
+  claim if is_caused(:costs_too_large, expected, observed, costs, delay) { fails :costs_too_large }
+  claim if delay.is_empty() { fails }
 
   // No cost or saving is more than this, so they all fit if it does.
   _ = (expected.size + observed.size).checked_mul(costs.unmatched) else fail Problem.costs_too_large
@@ -126,13 +152,9 @@ pub fn rank(
     }
   }
 
-  // It refuses no more than `compare` does.
-  claim if fails {
-    (any sequence in stored {
-      (sequence.events.size + observed.size) * costs.unmatched > Int.max_value()
-    })
-      or costs.shift == 0
-      or (delay is :best_between(low, high) and low > high)
+  // A refusal names a fault that one of the comparisons has.
+  claim if fails Problem(refusal) {
+    any sequence in stored { is_caused(refusal, sequence.events, observed, costs, delay) }
   }
 
   var ranking = List<Ranked>()

@@ -68,7 +68,9 @@ pub fn itemize(
     every i in 0..observed.size { result.observed_mentions(i) == 1 }
   }
 
-  claim if fails { costs.shift == 0 }
+  claim if fails {
+    fails :offset_too_large and costs.shift == 0 and has_huge_offset(expected, observed, delay)
+  }
 
   var comparison = Comparison { costs, delay, distance: 0, pairs: [], missing: [], extra: [] }
   for at, track in tracks {
@@ -114,7 +116,9 @@ fn Comparison.add_track(
     }
   }
 
-  claim if fails { @costs.shift == 0 }
+  claim if fails {
+    fails :offset_too_large and @costs.shift == 0 and has_huge_offset(expected, observed, @delay)
+  }
 
   choice = sweep.best_choice(track, @costs, @delay)
   var i = 0, j = 0
@@ -200,4 +204,13 @@ pub spec fn Comparison.adds_up(self) -> Bool {
     == @pairs.sum(pair => pair.cost)
       + @missing.sum(event => event.cost)
       + @extra.sum(event => event.cost)
+}
+
+// Whether two events have the same label, and an offset that doesn't fit in an Int.
+pub spec fn has_huge_offset(expected: [Event], observed: [Event], delay: Int) -> Bool {
+  any a in expected {
+    any b in observed {
+      a.label == b.label and not (Int.min_value() <= b.time - a.time - delay <= Int.max_value())
+    }
+  }
 }

@@ -21,6 +21,7 @@ type Search { tracks: [Track], costs: Costs, bounds: Survey, best: Trial }
 // Of equally good delays, returns the one nearest to 0, and the positive one if there are two.
 pub fn best_delay(tracks: [Track], costs: Costs, low: Int, high: Int) -> Int {
   require low <= high
+  claim if costs.shift == 0 { result == nearest_zero(low, high) }
 
   can_pair = tracks.any(track => not track.expected.is_empty() and not track.observed.is_empty())
   if costs.shift == 0 or not can_pair { return nearest_zero(low, high) }  // Every delay ties.

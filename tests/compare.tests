@@ -53,6 +53,13 @@ test "numbers that wouldn't fit are refused" {
   expect compare(taps([Int.min_value()]), taps([0]), free) fails :offset_too_large
 }
 
+test "an offset is refused only past the ends of Int's range" {
+  free = Costs { shift: 0, unmatched: 1 }
+  (end, past) = each((Int.max_value(), -1), (Int.min_value(), 1))
+  expect compare(taps([0]), taps([end]), free).pairs[0].offset == end
+  expect compare(taps([0]), taps([end]), free, :fixed(past)) fails :offset_too_large
+}
+
 test "times and delays can be at the ends of Int's range" {
   ends = [Int.min_value(), -1, Int.max_value() - 1, Int.max_value()]
   expected = taps([each(ends), each(ends)])
