@@ -136,19 +136,35 @@ pub fn rank(
   costs: Costs,
   delay: Delay = :fixed(0),
 ) -> List<Ranked> fails Problem {
-  // Each stored sequence is there once, with its own name and comparison.
+  // Each stored sequence is there once, with its own name and a full account of its own events.
   claim if succeeds {
     every i in 0..stored.size { result.count(entry => entry.index == i) == 1 }
   }
 
   claim if succeeds {
-    every entry in result { entry.is_from(stored, observed) }
+    every entry in result { entry.is_from(stored, observed, costs) }
   }
 
-  // A farther one never comes before a nearer one.
+  // Each comparison is the one that `compare` gives, so all of its claims hold here too.
+  claim if succeeds {
+    every entry in result {
+      compare(stored[entry.index].events, observed, costs, delay) returns found
+        and entry.comparison == found
+    }
+  }
+
+  // A farther one never comes before a nearer one, and ties keep their stored order.
   claim if succeeds {
     every i in 1..result.size {
       result[i - 1].comparison.distance <= result[i].comparison.distance
+    }
+  }
+
+  claim if succeeds {
+    every i in 1..result.size {
+      if result[i - 1].comparison.distance == result[i].comparison.distance {
+        result[i - 1].index < result[i].index
+      }
     }
   }
 
@@ -163,6 +179,12 @@ pub fn rank(
       ranking.count(entry => entry.index == i) == Int(i < index)
     }
 
+    invariant every entry in ranking { entry.is_from(stored, observed, costs) }
+    invariant every entry in ranking {
+      compare(stored[entry.index].events, observed, costs, delay) returns found
+        and entry.comparison == found
+    }
+
     comparison = compare(sequence.events, observed, costs, delay)
     ranking.push(Ranked { index, name: sequence.name, comparison })
   }
@@ -171,9 +193,13 @@ pub fn rank(
   ranking
 }
 
-pub spec fn Ranked.is_from(self, stored: [Sequence], observed: [Event]) -> Bool {
-  @index < stored.size
-    and @name == stored[@index].name
-    and @comparison.is_from(stored[@index].events, observed)
+pub spec fn Ranked.is_from(self, stored: [Sequence], observed: [Event], costs: Costs) -> Bool {
+  sequence = stored.get(@index) else return false
+  @name == sequence.name
+    and (every i in 0..sequence.events.size { @comparison.expected_mentions(i) == 1 })
+    and (every i in 0..observed.size { @comparison.observed_mentions(i) == 1 })
+    and @comparison.is_from(sequence.events, observed)
+    and @comparison.costs == costs
+    and @comparison.is_priced()
     and @comparison.adds_up()
 }
