@@ -99,8 +99,8 @@ pub fn compare(
     result.costs == costs and result.is_priced() and result.adds_up()
   }
 
-  claim if succeeds and delay is :fixed(only) { result.delay == only }
-  tested claim if succeeds { delay.allows(result.delay) }
+  // The delay is one that the caller allowed.
+  claim if succeeds { delay.allows(result.delay) }
 
   // A refusal names a fault that the input has, and two of those faults are always refused.
   claim if fails Problem(refusal) { is_caused(refusal, expected, observed, costs, delay) }

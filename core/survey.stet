@@ -4,7 +4,7 @@
 // wants the same one. No real pairing can do better.
 
 import ./costs { Costs }
-import ./tracks { Mark, Track }
+import ./tracks { Mark, Track, is_ascending }
 
 // The delays from `low` to `high`, both included. None of them saves more than `ceiling`, or makes
 // more than `most_pairs` pairs. A coincidence is two events of a track that one of them lines up.
@@ -18,14 +18,19 @@ type Tent { from: Int, top: Int, to: Int, height: Int }
 
 // A track's times, in order. A chooser coincides with a partner at the delay `partner - chooser`.
 type Lane { choosers: List<Int>, partners: List<Int> }
+  claim is_ascending(@choosers) and is_ascending(@partners)
 
 pub type Survey { lanes: List<Lane>, costs: Costs }
 
 pub fn Survey.new(tracks: [Track], costs: Costs) -> Survey {
+  proved require every track in tracks { track.is_sorted() }
+
   Survey { lanes: tracks.map(track => Lane.new(track)), costs }
 }
 
 fn Lane.new(track: Track) -> Lane {
+  proved require track.is_sorted()
+
   if track.expected.size <= track.observed.size {
     Lane { choosers: times(track.expected), partners: times(track.observed) }
   } else {
@@ -42,15 +47,30 @@ fn mirrored_times(marks: [Mark]) -> List<Int> { marks.reversed().map(mark => -1 
 // Bounds a range of delays, in which each chooser may use a different one. The range is narrowed to
 // its outermost coincidences, and is none if there aren't any.
 pub fn Survey.range(self, low: Int, high: Int) -> Range? {
+  proved require low <= high
+  claim if result is some(range) { low <= range.low <= range.high <= high }
+
   var range = Range { low: high, high: low, ceiling: 0, most_pairs: 0, coincidences: 0 }
-  for lane in @lanes { lane.add_to(edit range, low, high, @costs) }
+  for lane in @lanes {
+    invariant range.is_narrowing(low, high)
+
+    lane.add_to(edit range, low, high, @costs)
+  }
+
   if range.coincidences > 0 { range } else { none }
 }
 
 fn Lane.add_to(self, edit range: Range, low: Int, high: Int, costs: Costs) {
+  proved require low <= high, range.is_narrowing(low, high)
+  claim range.is_narrowing(low, high)
+
   // The partners from `start` to before `end` are those that a chooser can coincide with.
   var start = 0, end = 0
-  for chooser in @choosers {
+  for at, chooser in @choosers {
+    invariant range.is_narrowing(low, high) and 0 <= start <= end <= @partners.size
+    invariant if at < @choosers.size and start > 0 { @partners[start - 1] < @choosers[at] + low }
+    invariant if at < @choosers.size and end > 0 { @partners[end - 1] <= @choosers[at] + high }
+
     from = i128(chooser) + low
     to = i128(chooser) + high
     start = first_not_before(@partners, start, from)
@@ -76,6 +96,9 @@ fn Lane.add_to(self, edit range: Range, low: Int, high: Int, costs: Costs) {
 // Bounds each delay in a range at which there's a coincidence, in order. The range's ends may be
 // listed too. It takes time and memory for each coincidence.
 pub fn Survey.peaks(self, low: Int, high: Int) -> List<Peak> {
+  claim every peak in result { low <= peak.delay <= high }
+  claim are_by_delay(result)
+
   var tents = List<Tent>()
   for lane in @lanes { lane.add_tents(edit tents, low, high, @costs) }
   heights_at_tops(tents, @costs.shift)
@@ -83,6 +106,9 @@ pub fn Survey.peaks(self, low: Int, high: Int) -> List<Peak> {
 
 // Gives each chooser a tent for each partner, over the delays at which that's its nearest one.
 fn Lane.add_tents(self, edit tents: List<Tent>, low: Int, high: Int, costs: Costs) {
+  proved require every tent in tents { low <= tent.top <= high }
+  claim every tent in tents { low <= tent.top <= high }
+
   reach = costs.reach()
   var start = 0
   for chooser in @choosers {
@@ -112,6 +138,12 @@ fn Lane.add_tents(self, edit tents: List<Tent>, low: Int, high: Int, costs: Cost
 
 // Adds up all the tents at each one's top.
 fn heights_at_tops(take tents: List<Tent>, slope: Int) -> List<Peak> {
+  claim every peak in result {
+    any tent in old tents { tent.top == peak.delay }
+  }
+
+  claim are_by_delay(result)
+
   tents.sort_by_int(tent => tent.top)
   var opening = copy tents, closing = copy tents
   opening.sort_by_int(tent => tent.from)
@@ -120,7 +152,10 @@ fn heights_at_tops(take tents: List<Tent>, slope: Int) -> List<Peak> {
   // The distances from a delay to the tops of the open tents add up to `base + lean * delay`.
   var heights = i128(0), base = i128(0), lean = 0
   var peaks = List<Peak>(), opened = 0, closed = 0
-  for passed in tents {
+  for at, passed in tents {
+    invariant are_by_delay(peaks)
+    invariant every peak in peaks { at > 0 and peak.delay <= tents[at - 1].top }
+
     delay = passed.top
     while opening.get(opened) is some(tent) and tent.from <= delay {
       heights += tent.height
@@ -149,6 +184,11 @@ fn heights_at_tops(take tents: List<Tent>, slope: Int) -> List<Peak> {
 // Finds the first time from `start` on that's at least `wanted`. It takes strides that double,
 // since the answer is usually close by, but may be far off if one sequence is much the longer.
 inline fn first_not_before(sorted: [Int], start: Int, wanted: i128) -> Int {
+  proved require is_ascending(sorted), 0 <= start <= sorted.size
+  claim start <= result <= sorted.size
+  claim result == start or sorted[result - 1] < wanted
+  claim result == sorted.size or sorted[result] >= wanted
+
   if start == sorted.size or sorted[start] >= wanted { return start }
 
   var at = start + 1, stride = 1
@@ -159,3 +199,11 @@ inline fn first_not_before(sorted: [Int], start: Int, wanted: i128) -> Int {
 
   at + sorted[at..].first_items(stride - 1).partition_point(time => time < wanted)
 }
+
+// Whether a range that's being gathered is within these ends. It's inside out until it has a
+// coincidence.
+spec fn Range.is_narrowing(self, low: Int, high: Int) -> Bool {
+  low <= @low and @high <= high and (@coincidences == 0 or @low <= @high)
+}
+
+pub spec fn are_by_delay(peaks: [Peak]) -> Bool { peaks.sorted((a, b) => a.delay < b.delay) }

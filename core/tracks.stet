@@ -12,6 +12,7 @@ pub data Track { label: Text, expected: List<Mark>, observed: List<Mark> }
 
 pub fn split(expected: [Event], observed: [Event]) -> List<Track> {
   claim are_tracks_of(result, expected, observed)
+  claim every track in result { track.is_sorted() }
 
   var tracks = group_by_label(expected, observed).values()
   for at in 0..tracks.size { tracks[at].sort() }
@@ -63,6 +64,7 @@ fn group_by_label(expected: [Event], observed: [Event]) -> Map<Text, Track> {
 fn Track.new(label: Str) -> Track { Track { label, expected: [], observed: [] } }
 
 fn Track.sort(edit self) {
+  claim @is_sorted()
   claim every i: Int { mentions(@expected, i) == mentions(old @expected, i) }
   claim every i: Int { mentions(@observed, i) == mentions(old @observed, i) }
   claim is_permutation(@expected, old @expected) and is_permutation(@observed, old @observed)
@@ -82,6 +84,12 @@ pub spec fn Track.is_from(self, expected: [Event], observed: [Event]) -> Bool {
   (every mark in @expected { is_at(expected, mark.index, @label, mark.time) })
     and (every mark in @observed { is_at(observed, mark.index, @label, mark.time) })
 }
+
+pub spec fn Track.is_sorted(self) -> Bool { are_in_order(@expected) and are_in_order(@observed) }
+
+pub spec fn are_in_order(marks: [Mark]) -> Bool { marks.sorted((a, b) => a.time < b.time) }
+
+pub spec fn is_ascending(values: [Int]) -> Bool { values.sorted((a, b) => a < b) }
 
 // Whether there's an event with this label and time at this position.
 pub spec fn is_at(events: [Event], index: Int, label: Text, time: Int) -> Bool {
