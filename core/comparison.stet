@@ -120,9 +120,9 @@ fn Comparison.add_track(
     fails :offset_too_large and @costs.shift == 0 and has_huge_offset(expected, observed, @delay)
   }
 
-  choice = sweep.best_choice(track, @costs, @delay)
+  steps = sweep.best_steps(track, @costs, @delay)
   var i = 0, j = 0
-  while i < track.expected.size or j < track.observed.size {
+  for step in reverse steps {
     invariant 0 <= i <= track.expected.size and 0 <= j <= track.observed.size
     invariant every k: Int {
       @expected_mentions(k) == (old self).expected_mentions(k) + mentions(track.expected[..i], k)
@@ -132,16 +132,20 @@ fn Comparison.add_track(
       @observed_mentions(k) == (old self).observed_mentions(k) + mentions(track.observed[..j], k)
     }
 
-    if i < track.expected.size and (j == track.observed.size or not choice.expected[i]) {
-      @missing.push(Unmatched.new(track.label, track.expected[i], @costs))
-      i += 1
-    } else if i == track.expected.size or not choice.observed[j] {
-      @extra.push(Unmatched.new(track.label, track.observed[j], @costs))
-      j += 1
-    } else {
-      @pairs.push(Pair.new(track.label, track.expected[i], track.observed[j], @costs, @delay))
-      i += 1
-      j += 1
+    match step {
+      :missing => {
+        @missing.push(Unmatched.new(track.label, track.expected[i], @costs))
+        i += 1
+      }
+      :extra => {
+        @extra.push(Unmatched.new(track.label, track.observed[j], @costs))
+        j += 1
+      }
+      :pair => {
+        @pairs.push(Pair.new(track.label, track.expected[i], track.observed[j], @costs, @delay))
+        i += 1
+        j += 1
+      }
     }
   }
 }

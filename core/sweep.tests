@@ -2,17 +2,20 @@ import random
 import ./model { cheapest_of_all, scatter, some_costs, taps, taps_of_bits, textbook }
 import ./tracks { Event, split }
 
-fn paired_times(marks: [Mark], is_paired: [Bool]) -> List<Int> {
-  List.filled_by(marks.size, at => at).filter(at => is_paired[at]).map(at => marks[at].time)
+// Returns the times of a side's paired marks. `passing_other` is the step that leaves it alone.
+fn paired_times(marks: [Mark], steps: [Step], passing_other: Step) -> List<Int> {
+  own = steps.reversed().filter(step => step != passing_other)
+  expect own.size == marks.size
+  List.filled_by(marks.size, at => at).filter(at => own[at] == :pair).map(at => marks[at].time)
 }
 
 // Prices the sweep's choice, and checks that each pair saves something and the savings agree.
 fn swept_distance(expected: [Event], observed: [Event], costs: Costs, delay: Int) -> Int {
   var distance = (expected.size + observed.size) * costs.unmatched
   for track in split(expected, observed) {
-    choice = best_choice(track, costs, delay)
-    due = paired_times(track.expected, choice.expected)
-    seen = paired_times(track.observed, choice.observed)
+    steps = best_steps(track, costs, delay)
+    due = paired_times(track.expected, steps, :extra)
+    seen = paired_times(track.observed, steps, :missing)
     expect due.size == seen.size
 
     savings = List.filled_by(
@@ -33,7 +36,7 @@ test "the nearest two events are parted if that lets all four pair" {
 
 test "a nearer event takes the place of an earlier one" {
   track = split(taps([0, 10]), taps([8]))[0]
-  expect best_choice(track, Costs { shift: 1, unmatched: 9 }, 0).expected == [false, true]
+  expect best_steps(track, Costs { shift: 1, unmatched: 9 }, 0) == [:pair, :missing]
 }
 
 test "every two rhythms of seven steps get the textbook's distance" {
