@@ -55,6 +55,7 @@ pub fn itemize(
   observed: ProofOnly<[Event]>,
 ) -> Comparison {
   proved require are_tracks_of(tracks, expected, observed)
+  proved require every track in tracks { track.is_sorted() }
   claim if succeeds { result.costs == costs and result.delay == delay }
   claim if succeeds {
     result.is_from(expected, observed) and result.is_priced() and result.adds_up()
@@ -101,7 +102,8 @@ fn Comparison.add_track(
   expected: ProofOnly<[Event]>,
   observed: ProofOnly<[Event]>,
 ) {
-  proved require track.is_from(expected, observed), @is_from(expected, observed), @is_priced()
+  proved require track.is_sorted(), track.is_from(expected, observed)
+  proved require @is_from(expected, observed), @is_priced()
   claim @costs == old @costs and @delay == old @delay
   claim if succeeds { @is_from(expected, observed) and @is_priced() }
   claim if succeeds {

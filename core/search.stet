@@ -18,6 +18,7 @@ const few_coincidences = 4
 type Trial { delay: Int, saving: Int }
 
 type Search { tracks: [Track], costs: Costs, bounds: Survey, low: Int, high: Int, best: Trial }
+  claim every track in @tracks { track.is_sorted() }
   claim @low <= @best.delay <= @high
 
 // Of equally good delays, returns the one nearest to 0, and the positive one if there are two.
@@ -127,6 +128,8 @@ spec fn Search.allows(self, range: Range) -> Bool { @low <= range.low <= range.h
 fn nearest_zero(low: Int, high: Int) -> Int { max(low, min(high, 0)) }
 
 fn Trial.at(tracks: [Track], costs: Costs, delay: Int) -> Trial {
+  proved require every track in tracks { track.is_sorted() }
+
   Trial { delay, saving: tracks.sum(track => sweep.best_saving(track, costs, delay)) }
 }
 

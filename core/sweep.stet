@@ -10,7 +10,10 @@
 // lose worth at the same rate as time passes, and a side's latest is its best, so they form a
 // stack. (Seen as a min-cost flow along the time line, they're the slopes of a convex function.)
 
+part proofs/sweep
+
 import ./costs { Costs }
+import ./grid { Grid, grid_of }
 import ./tracks { Mark, Track }
 
 // A pairing is a walk along both sides of a track. Each step passes an expected event, an observed
@@ -19,10 +22,11 @@ pub type Step = missing | extra | pair
 
 type Offer { time: i128, worth: Int }
 
+// One side's events. If it wins ties, they're passed before the other side's at the same time.
+type Timeline { marks: [Mark], delay: Int, wins_ties: Bool }
+
 type Side {
-  marks: [Mark],
-  delay: Int,
-  wins_ties: Bool,  // Whether its events are passed before the other side's at the same time.
+  line: Timeline,
   next: Size = 0,
   offers: List<Offer> = [],
   has_gained: List<Bool> = [],  // Which events took an offer. If it's empty, that isn't recorded.
@@ -30,15 +34,20 @@ type Side {
 
 // The saving of the cheapest pairing, when `delay` is added to each expected time.
 pub fn best_saving(track: Track, costs: Costs, delay: Int) -> Int {
-  var expected = Side { marks: track.expected, delay, wins_ties: true }
-  var observed = Side { marks: track.observed, delay: 0, wins_ties: false }
+  proved require track.is_sorted()
+  claim result == grid_of(track, costs, delay).best_of_all()
+
+  var expected = Side { line: Timeline { marks: track.expected, delay, wins_ties: true } }
+  var observed = Side { line: Timeline { marks: track.observed, delay: 0, wins_ties: false } }
   sweep(edit expected, edit observed, costs)
 }
 
 // The cheapest pairing itself, with its last step first.
 pub fn best_steps(track: Track, costs: Costs, delay: Int) -> List<Step> {
-  var expected = Side { marks: track.expected, delay, wins_ties: true }
-  var observed = Side { marks: track.observed, delay: 0, wins_ties: false }
+  proved require track.is_sorted()
+
+  var expected = Side { line: Timeline { marks: track.expected, delay, wins_ties: true } }
+  var observed = Side { line: Timeline { marks: track.observed, delay: 0, wins_ties: false } }
   expected.has_gained = List.filled(track.expected.size, false)
   observed.has_gained = List.filled(track.observed.size, false)
   _ = sweep(edit expected, edit observed, costs)
@@ -59,10 +68,20 @@ pub fn best_steps(track: Track, costs: Costs, delay: Int) -> List<Step> {
 
 // Passes all the events, and returns the saving.
 inline fn sweep(edit expected: Side, edit observed: Side, costs: Costs) -> Int {
+  proved require expected.line.wins_ties, expected.line.faces(observed.line)
+  proved require expected.is_at_start(), observed.is_at_start()
+  claim expected.is_same_side(old expected) and observed.is_same_side(old observed)
+  claim expected.remaining() == 0 and observed.remaining() == 0
+  claim expected.is_in_step(observed, costs) and result == expected.saved(observed, costs)
+
+  proof start_is_in_step(expected, observed, costs)
   var saving = 0
   while expected.remaining() + observed.remaining() > 0 {
+    invariant expected.is_same_side(old expected) and observed.is_same_side(old observed)
+    invariant expected.is_in_step(observed, costs) and saving == expected.saved(observed, costs)
     decreases expected.remaining() + observed.remaining()
 
+    proof sides_agree(expected.line, observed.line, costs)
     saving += if expected.next_time() <= observed.next_time() {
       expected.advance(edit observed, costs)
     } else {
@@ -75,17 +94,29 @@ inline fn sweep(edit expected: Side, edit observed: Side, costs: Costs) -> Int {
 
 // Passes one or more of this side's events, and returns what they add to the saving.
 inline fn Side.advance(edit self, edit other: Side, costs: Costs) -> Int {
-  if other.offers.is_empty() { @skip_surplus(other) }
+  proved require @is_in_step(other, costs), @goes_next(other)
+  claim @is_in_step(other, costs) and @next > old @next
+  claim result == @saved(other, costs) - (old self).saved(old other, costs)
+  claim @is_same_side(old self) and other.is_same_side(old other) and other.next == old other.next
+
+  if other.offers.is_empty() { @skip_surplus(other, proof_only(costs)) }
   if @remaining() == 0 { return 0 }
   @pass_event(edit other, costs)
 }
 
 // Lets this side's next event take an offer and leave its own, and returns what it gains.
 inline fn Side.pass_event(edit self, edit other: Side, costs: Costs) -> Int {
+  proved require @is_in_step(other, costs), @goes_next(other)
+  claim @is_in_step(other, costs) and @next > old @next
+  claim result == @saved(other, costs) - (old self).saved(old other, costs)
+  claim @is_same_side(old self) and other.is_same_side(old other) and other.next == old other.next
+
+  proof sides_agree(@line, other.line, costs)
+  proof taking_an_offer(other.line, @line, costs, other.offers, other.next, @next)
   time = @next_time()
   var gain = 0
-  if other.offers.pop() is some(offer) {
-    gain = costs.saving_after(offer.worth, time - offer.time)
+  if other.offers.pop() is some(best) {
+    gain = costs.saving_after(best.worth, time - best.time)
     if gain == 0 {
       other.offers.clear()  // The older offers are worth no more than that one was.
     } else if not @has_gained.is_empty() {
@@ -93,19 +124,31 @@ inline fn Side.pass_event(edit self, edit other: Side, costs: Costs) -> Int {
     }
   }
 
-  @offers.push(Offer { time, worth: costs.full_saving() - gain })
+  offer = Offer { time, worth: costs.full_saving() - gain }
+  proof leaving_an_offer(@line, other.line, costs, @offers, @next, other.next, offer)
+  proof recording_a_gain(@line, other.line, costs, @next, other.next)
+  @offers.push(offer)
   @next += 1
   gain
 }
 
 // If the other side has k events left, they can only pair with the last k that come before them, or
 // with later ones. Skipping the rest lets a short pattern be tried quickly in a long recording.
-inline fn Side.skip_surplus(edit self, other: Side) {
+inline fn Side.skip_surplus(edit self, other: Side, costs: ProofOnly<Costs>) {
+  proved require @is_in_step(other, costs), @goes_next(other), other.offers.is_empty()
+  claim @is_in_step(other, costs) and @saved(other, costs) == (old self).saved(other, costs)
+  claim @is_same_side(old self) and @next >= old @next
+  claim @remaining() == 0 or @goes_next(other)
+
   wanted = other.remaining()
   until = @last_time_before(other)
   if @time_at(@next + wanted) > until { return }
-  @next += 1
-    + @marks[@next + wanted + 1..].partition_point(mark => i128(mark.time) + @delay <= until)
+  @next += 1 + @line.marks[@next + wanted + 1..].partition_point(
+    mark => i128(mark.time) + @line.delay <= until
+  )
+  prove @line.precedes(@next - 1 + wanted, other.line, other.next)
+  proof skipping(@line, other.line, costs, old @next, @next, other.next)
+  proof surplus_offers_are_right(@line, other.line, costs, @offers, @next, other.next)
 }
 
 // Steps back over this side's event, which was the last to be passed. If that's paired, it steps
@@ -123,16 +166,17 @@ fn Side.retreat(edit self, edit other: Side) -> Bool {
 // Whether the latest of the events that have been passed is on this side.
 fn Side.went_last(self, other: Side) -> Bool {
   @next > 0
-    and (other.next == 0 or @time_at(@next - 1) - Int(@wins_ties) >= other.time_at(other.next - 1))
+    and (other.next == 0
+      or @time_at(@next - 1) - Int(@line.wins_ties) >= other.time_at(other.next - 1))
 }
 
 // The latest time at which an event of this side comes before the other side's next one.
-fn Side.last_time_before(self, other: Side) -> i128 { other.next_time() - Int(not @wins_ties) }
+fn Side.last_time_before(self, other: Side) -> i128 { other.next_time() - Int(not @line.wins_ties) }
 
-fn Side.remaining(self) -> Int { @marks.size - @next }
+fn Side.remaining(self) -> Int { @line.marks.size - @next }
 fn Side.next_time(self) -> i128 { @time_at(@next) }
 
 // Past the last event, this is later than any event can be.
 fn Side.time_at(self, at: Int) -> i128 {
-  if at < @marks.size { i128(@marks[at].time) + @delay } else { i128.max_value() }
+  if at < @line.marks.size { i128(@line.marks[at].time) + @line.delay } else { i128.max_value() }
 }

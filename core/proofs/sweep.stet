@@ -1,0 +1,232 @@
+// Shows that the sweep's saving is always the one in the textbook's table.
+//
+// The heart of it is `are_offers_right`: the offer that's d deep in a side's stack is worth just
+// what the other side's next event would gain in the table, if this side's last d events were gone.
+
+part of sweep
+
+import ../grid {
+  flipping_keeps_best, latest_pairs_with_latest, next_column_gets_the_rest, places,
+  rows_help_columns,
+}
+import ../tracks { are_in_order }
+
+// The table that has this side's events as its rows.
+spec fn Timeline.grid(self, other: Timeline, costs: Costs) -> Grid {
+  Grid {
+    rows: places(@marks, @delay, costs.shift),
+    columns: places(other.marks, other.delay, costs.shift),
+    full_saving: 2 * costs.unmatched,
+  }
+}
+
+spec fn Timeline.faces(self, other: Timeline) -> Bool {
+  are_in_order(@marks) and are_in_order(other.marks) and @wins_ties != other.wins_ties
+}
+
+// Whether event i is passed before the other side's event j. An index before the first event comes
+// before everything, and one past the last comes after everything.
+spec fn Timeline.precedes(self, i: Int, other: Timeline, j: Int) -> Bool {
+  if i < 0 { return true }
+  if i >= @marks.size or j < 0 { return false }
+  j >= other.marks.size
+    or @marks[i].time + @delay < other.marks[j].time + other.delay + Int(@wins_ties)
+}
+
+// Whether a sweep comes to a point where it has passed i events here and j there.
+spec fn Timeline.meets(self, i: Int, other: Timeline, j: Int) -> Bool {
+  0 <= i <= @marks.size
+    and 0 <= j <= other.marks.size
+    and @precedes(i - 1, other, j)
+    and other.precedes(j - 1, self, i)
+}
+
+// Whether event i adds to the saving of all the events before it.
+spec fn Timeline.gains(self, i: Int, other: Timeline, costs: Costs) -> Bool {
+  opaque
+
+  cells = @grid(other, costs)
+  any j in 0..=other.marks.size {
+    @meets(i, other, j) and @precedes(i, other, j) and cells.best(i + 1, j) > cells.best(i, j)
+  }
+}
+
+// What an event at this place would gain from the offer that's `depth` below the top.
+spec fn offered(offers: [Offer], depth: Int, place: Int, costs: Costs) -> Int {
+  offer = offers.get(offers.size - 1 - depth) else return 0
+  max(offer.worth + offer.time * costs.shift - place, 0)
+}
+
+// An offer doesn't matter if it will lie too deep for the other side's remaining events to reach.
+spec fn are_offers_right(
+  line: Timeline,
+  other: Timeline,
+  costs: Costs,
+  offers: [Offer],
+  i: Int,
+  j: Int,
+) -> Bool {
+  opaque
+
+  if offers.size > i { return false }
+  cells = line.grid(other, costs)
+  place = cells.columns.get(j) else return true
+  every kept in 0..=i {
+    line.precedes(kept - 1 + other.marks.size - j, other, j)
+      or cells.gain(kept, j) == offered(offers, i - kept, place, costs)
+  }
+}
+
+spec fn Side.is_record_right(self, other: Timeline, costs: Costs) -> Bool {
+  every i, has_gained in @has_gained { has_gained == (i < @next and @line.gains(i, other, costs)) }
+}
+
+// What holds of the two sides between any two steps of a sweep.
+spec fn Side.is_in_step(self, other: Side, costs: Costs) -> Bool {
+  @line.faces(other.line)
+    and @line.meets(@next, other.line, other.next)
+    and are_offers_right(@line, other.line, costs, @offers, @next, other.next)
+    and are_offers_right(other.line, @line, costs, other.offers, other.next, @next)
+    and @is_record_right(other.line, costs)
+    and other.is_record_right(@line, costs)
+}
+
+spec fn Side.is_at_start(self) -> Bool {
+  @next == 0 and @offers.is_empty() and not @has_gained.has(true)
+}
+
+spec fn Side.is_same_side(self, earlier: Side) -> Bool {
+  identical(@line, earlier.line) and @has_gained.size == earlier.has_gained.size
+}
+
+spec fn Side.goes_next(self, other: Side) -> Bool { @line.precedes(@next, other.line, other.next) }
+
+// The most that can be saved among the events that have been passed.
+spec fn Side.saved(self, other: Side, costs: Costs) -> Int {
+  @line.grid(other.line, costs).best(@next, other.next)
+}
+
+proof fn sides_agree(line: Timeline, other: Timeline, costs: Costs) {
+  claim every i in 0..=line.marks.size {
+    every j in 0..=other.marks.size {
+      line.grid(other, costs).best(i, j) == other.grid(line, costs).best(j, i)
+    }
+  } by {
+    flipping_keeps_best(line.grid(other, costs), i, j)
+  }
+}
+
+proof fn start_is_in_step(one: Side, other: Side, costs: Costs) {
+  require one.line.faces(other.line), one.is_at_start(), other.is_at_start()
+  claim one.is_in_step(other, costs)
+}
+
+proof fn recording_a_gain(line: Timeline, other: Timeline, costs: Costs, i: Int, j: Int) {
+  require line.faces(other), line.meets(i, other, j), line.precedes(i, other, j)
+
+  spec cells = line.grid(other, costs)
+  claim line.gains(i, other, costs) == (cells.best(i + 1, j) > cells.best(i, j))
+  claim line.meets(i + 1, other, j)
+}
+
+// The other side's event j takes this side's top offer.
+proof fn taking_an_offer(
+  line: Timeline,
+  other: Timeline,
+  costs: Costs,
+  offers: [Offer],
+  i: Int,
+  j: Int,
+) {
+  require line.faces(other), line.meets(i, other, j), other.precedes(j, line, i)
+  require are_offers_right(line, other, costs, offers, i, j)
+
+  spec cells = line.grid(other, costs)
+  claim cells.gain(i, j) == offered(offers, 0, cells.columns[j], costs)
+  claim if cells.gain(i, j) == 0 { are_offers_right(line, other, costs, [], i, j + 1) }
+  claim if offers.size > 0 {
+    are_offers_right(line, other, costs, offers[..offers.size - 1], i, j + 1)
+  }
+
+  prove not line.precedes(i - 1 + other.marks.size - j, other, j)
+  prove cells.gain(i, j) == offered(offers, 0, cells.columns[j], costs)
+  if j + 1 < other.marks.size {
+    prove i == 0 or cells.rows[i - 1] <= cells.columns[j]
+    prove every kept in 1..=i {
+      cells.gain(kept, j + 1)
+        == max(cells.gain(kept - 1, j) - (cells.columns[j + 1] - cells.columns[j]), 0)
+    } by {
+      next_column_gets_the_rest(cells, kept - 1, j)
+    }
+
+    prove every kept in 0..=i { cells.gain(kept, j) <= cells.gain(i, j) } by {
+      more_rows_help_columns(cells, kept, i, j)
+    }
+  }
+}
+
+proof fn more_rows_help_columns(cells: Grid, fewer: Int, more: Int, j: Int) {
+  require cells.is_sorted(), 0 <= fewer <= more <= cells.rows.size, 0 <= j < cells.columns.size
+  decreases more
+  claim cells.gain(fewer, j) <= cells.gain(more, j)
+
+  if fewer < more {
+    more_rows_help_columns(cells, fewer, more - 1, j)
+    rows_help_columns(cells, more - 1, j)
+  }
+}
+
+// This side's event i leaves an offer.
+proof fn leaving_an_offer(
+  line: Timeline,
+  other: Timeline,
+  costs: Costs,
+  offers: [Offer],
+  i: Int,
+  j: Int,
+  offer: Offer,
+) {
+  require line.faces(other), line.meets(i, other, j), line.precedes(i, other, j)
+  require are_offers_right(line, other, costs, offers, i, j)
+
+  spec cells = line.grid(other, costs)
+
+  require offer.time == line.marks[i].time + line.delay
+  require offer.worth == 2 * costs.unmatched - (cells.best(i + 1, j) - cells.best(i, j))
+
+  claim are_offers_right(line, other, costs, offers + [offer], i + 1, j)
+
+  if j < other.marks.size {
+    latest_pairs_with_latest(cells, i, j)
+    prove cells.gain(i + 1, j) == offered(offers + [offer], 0, cells.columns[j], costs)
+  }
+}
+
+// If the other side has no offers, events that come before its next one gain nothing.
+proof fn skipping(line: Timeline, other: Timeline, costs: Costs, from: Int, to: Int, j: Int) {
+  require line.faces(other), line.meets(from, other, j), from <= to, line.precedes(to - 1, other, j)
+  require are_offers_right(other, line, costs, [], j, from)
+  decreases to - from
+  claim line.meets(to, other, j) and are_offers_right(other, line, costs, [], j, to)
+  claim line.grid(other, costs).best(to, j) == line.grid(other, costs).best(from, j)
+  claim every i in from..to { not line.gains(i, other, costs) }
+
+  if from < to {
+    skipping(line, other, costs, from, to - 1, j)
+    sides_agree(line, other, costs)
+    taking_an_offer(other, line, costs, [], j, to - 1)
+    recording_a_gain(line, other, costs, to - 1, j)
+  }
+}
+
+proof fn surplus_offers_are_right(
+  line: Timeline,
+  other: Timeline,
+  costs: Costs,
+  offers: [Offer],
+  i: Int,
+  j: Int,
+) {
+  require line.faces(other), offers.size <= i, line.precedes(i - 1 + other.marks.size - j, other, j)
+  claim are_offers_right(line, other, costs, offers, i, j)
+}
