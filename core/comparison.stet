@@ -4,9 +4,10 @@ part report
 
 import ./costs { Costs }
 import ./drift { Drift, Point, fit }
+import ./grid { grid_of, most_saved }
 import ./problem { Problem }
 import ./sweep
-import ./tracks { Event, Mark, Track, are_tracks_of, is_at, mentions }
+import ./tracks { Event, Mark, Track, are_tracks_of, event_count, is_at, mentions }
 
 // An expected event and the observed one that it's paired with. The indexes are their positions in
 // the caller's lists, and the times are as they were given.
@@ -56,6 +57,7 @@ pub fn itemize(
 ) -> Comparison {
   proved require are_tracks_of(tracks, expected, observed)
   proved require every track in tracks { track.is_sorted() }
+  proved require (expected.size + observed.size) * costs.unmatched <= Int.max_value()
   claim if succeeds { result.costs == costs and result.delay == delay }
   claim if succeeds {
     result.is_from(expected, observed) and result.is_priced() and result.adds_up()
@@ -73,6 +75,11 @@ pub fn itemize(
     fails :offset_too_large and costs.shift == 0 and has_huge_offset(expected, observed, delay)
   }
 
+  claim if succeeds {
+    result.distance
+      == (expected.size + observed.size) * costs.unmatched - most_saved(tracks, costs, delay)
+  }
+
   var comparison = Comparison { costs, delay, distance: 0, pairs: [], missing: [], extra: [] }
   for at, track in tracks {
     invariant comparison.costs == costs and comparison.delay == delay
@@ -84,6 +91,9 @@ pub fn itemize(
     invariant every i: Int {
       comparison.observed_mentions(i) == tracks[..at].sum(done => mentions(done.observed, i))
     }
+
+    invariant comparison.event_count() == event_count(tracks[..at])
+    invariant comparison.saving() == most_saved(tracks[..at], costs, delay)
 
     comparison.add_track(track, expected, observed)
   }
@@ -103,6 +113,7 @@ fn Comparison.add_track(
   observed: ProofOnly<[Event]>,
 ) {
   proved require track.is_sorted(), track.is_from(expected, observed)
+  proved require (expected.size + observed.size) * @costs.unmatched <= Int.max_value()
   proved require @is_from(expected, observed), @is_priced()
   claim @costs == old @costs and @delay == old @delay
   claim if succeeds { @is_from(expected, observed) and @is_priced() }
@@ -122,9 +133,19 @@ fn Comparison.add_track(
     fails :offset_too_large and @costs.shift == 0 and has_huge_offset(expected, observed, @delay)
   }
 
+  spec cells = grid_of(track, old @costs, old @delay)
+  claim if succeeds {
+    @event_count() == (old self).event_count() + track.expected.size + track.observed.size
+  }
+
+  claim if succeeds { @saving() == (old self).saving() + cells.best_of_all() }
+
   steps = sweep.best_steps(track, @costs, @delay)
   var i = 0, j = 0
-  for step in reverse steps {
+  for left, step in reverse steps {
+    invariant sweep.is_best_walk(steps[..left], cells, i, j)
+    invariant @event_count() == (old self).event_count() + i + j
+    invariant @saving() == (old self).saving() + cells.best(i, j)
     invariant 0 <= i <= track.expected.size and 0 <= j <= track.observed.size
     invariant every k: Int {
       @expected_mentions(k) == (old self).expected_mentions(k) + mentions(track.expected[..i], k)
@@ -144,6 +165,9 @@ fn Comparison.add_track(
         j += 1
       }
       :pair => {
+        prove track.expected[i].index < expected.size and track.observed[j].index < observed.size
+        prove 2 * @costs.unmatched <= Int.max_value()
+        prove cells.pair_saving(i, j) > 0
         @pairs.push(Pair.new(track.label, track.expected[i], track.observed[j], @costs, @delay))
         i += 1
         j += 1
@@ -157,10 +181,11 @@ fn Unmatched.new(label: Str, mark: Mark, costs: Costs) -> Unmatched {
 }
 
 fn Pair.new(label: Str, expected: Mark, observed: Mark, costs: Costs, delay: Int) -> Pair {
-  offset = i128(observed.time) - expected.time - delay
-  cost = offset.abs() * costs.shift
-  if cost >= costs.full_saving() { panic("the sweep chose a pair that saves nothing") }
+  spec gap = observed.time - expected.time - delay
+  proved require max(gap, -gap) * costs.shift < 2 * costs.unmatched <= Int.max_value()
+  claim if fails { costs.shift == 0 }
 
+  offset = i128(observed.time) - expected.time - delay
   Pair {
     label,
     expected_index: expected.index,
@@ -168,8 +193,15 @@ fn Pair.new(label: Str, expected: Mark, observed: Mark, costs: Costs, delay: Int
     observed_index: observed.index,
     observed_time: observed.time,
     offset: Int.of(offset) else fail Problem.offset_too_large,
-    cost: Int(cost),
+    cost: Int(offset.abs() * costs.shift),
   }
+}
+
+spec fn Comparison.event_count(self) -> Int { 2 * @pairs.size + @missing.size + @extra.size }
+
+// How much less the pairs cost than leaving their events unmatched would.
+spec fn Comparison.saving(self) -> Int {
+  2 * @costs.unmatched * @pairs.size - @pairs.sum(pair => pair.cost)
 }
 
 // How many times the comparison lists the expected event at this position.

@@ -50,6 +50,11 @@ pub spec fn Grid.best(self, i: Int, j: Int) -> Int {
 
 pub spec fn Grid.best_of_all(self) -> Int { @best(@rows.size, @columns.size) }
 
+// The most that all the tracks can save at one delay.
+pub spec fn most_saved(tracks: [Track], costs: Costs, delay: Int) -> Int {
+  tracks.sum(track => grid_of(track, costs, delay).best_of_all())
+}
+
 // What column j adds to the saving of the first i rows and the columns before it.
 pub spec fn Grid.gain(self, i: Int, j: Int) -> Int { @best(i, j + 1) - @best(i, j) }
 

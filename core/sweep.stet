@@ -45,6 +45,7 @@ pub fn best_saving(track: Track, costs: Costs, delay: Int) -> Int {
 // The cheapest pairing itself, with its last step first.
 pub fn best_steps(track: Track, costs: Costs, delay: Int) -> List<Step> {
   proved require track.is_sorted()
+  claim is_best_walk(result, grid_of(track, costs, delay), 0, 0)
 
   var expected = Side { line: Timeline { marks: track.expected, delay, wins_ties: true } }
   var observed = Side { line: Timeline { marks: track.observed, delay: 0, wins_ties: false } }
@@ -54,16 +55,39 @@ pub fn best_steps(track: Track, costs: Costs, delay: Int) -> List<Step> {
 
   var steps = List<Step>()
   while expected.next + observed.next > 0 {
+    invariant expected.can_retreat(observed, costs) and observed.can_retreat(expected, costs)
+    invariant identical(expected.line.grid(observed.line, costs), grid_of(track, costs, delay))
+    invariant is_best_walk(steps, grid_of(track, costs, delay), expected.next, observed.next)
     decreases expected.next + observed.next
 
+    proof sides_agree(expected.line, observed.line, costs)
     if expected.went_last(observed) {
-      steps.push(if expected.retreat(edit observed) { :pair } else { :missing })
+      steps.push(if expected.retreat(edit observed, proof_only(costs)) { :pair } else { :missing })
     } else {
-      steps.push(if observed.retreat(edit expected) { :pair } else { :extra })
+      steps.push(if observed.retreat(edit expected, proof_only(costs)) { :pair } else { :extra })
     }
   }
 
   steps
+}
+
+// Whether the steps, taken from the last in the list, lead from cell (i, j) to the table's end,
+// lose nothing on the way, and only make pairs that save something.
+pub spec fn is_best_walk(steps: [Step], cells: Grid, i: Int, j: Int) -> Bool {
+  claim if result { 0 <= i <= cells.rows.size and 0 <= j <= cells.columns.size }
+
+  if i < 0 or j < 0 { return false }
+  step = steps.last() else return i == cells.rows.size and j == cells.columns.size
+  rest = steps[..steps.size - 1]
+  match step {
+    :missing => is_best_walk(rest, cells, i + 1, j) and cells.best(i + 1, j) == cells.best(i, j)
+    :extra => is_best_walk(rest, cells, i, j + 1) and cells.best(i, j + 1) == cells.best(i, j)
+    :pair => {
+      is_best_walk(rest, cells, i + 1, j + 1)
+        and cells.pair_saving(i, j) > 0
+        and cells.best(i + 1, j + 1) == cells.best(i, j) + cells.pair_saving(i, j)
+    }
+  }
 }
 
 // Passes all the events, and returns the saving.
@@ -153,7 +177,18 @@ inline fn Side.skip_surplus(edit self, other: Side, costs: ProofOnly<Costs>) {
 
 // Steps back over this side's event, which was the last to be passed. If that's paired, it steps
 // back over the other side's too, and returns true.
-fn Side.retreat(edit self, edit other: Side) -> Bool {
+fn Side.retreat(edit self, edit other: Side, costs: ProofOnly<Costs>) -> Bool {
+  spec cells = (old @line).grid(old other.line, costs)
+  proved require @can_retreat(other, costs), other.can_retreat(self, costs)
+  proved require @next > 0, other.line.precedes(other.next - 1, @line, @next - 1)
+  claim @can_retreat(other, costs) and other.can_retreat(self, costs)
+  claim @is_same_side(old self) and other.is_same_side(old other)
+  claim @next == old @next - 1 and other.next == old other.next - Int(result)
+  claim if result { cells.pair_saving(@next, other.next) > 0 }
+  claim (old self).saved(old other, costs) - @saved(other, costs)
+    == if result { cells.pair_saving(@next, other.next) } else { 0 }
+
+  proof stepping_back(@line, other.line, costs, @next - 1, other.next)
   @next -= 1
 
   // If a later event's partner comes before this one, this one is paired too, or it would have been

@@ -25,6 +25,7 @@ fn group_by_label(expected: [Event], observed: [Event]) -> Map<Text, Track> {
 
   var tracks = Map<Text, Track>()
   for index, event in expected {
+    invariant event_count(tracks.values()) == index
     invariant every label, track in tracks {
       track.label == label and track.is_from(expected, observed)
     }
@@ -42,6 +43,7 @@ fn group_by_label(expected: [Event], observed: [Event]) -> Map<Text, Track> {
   }
 
   for index, event in observed {
+    invariant event_count(tracks.values()) == expected.size + index
     invariant every label, track in tracks {
       track.label == label and track.is_from(expected, observed)
     }
@@ -76,8 +78,13 @@ fn Track.sort(edit self) {
 // Whether the tracks hold each event once, under its own label, and hold nothing else.
 pub spec fn are_tracks_of(tracks: [Track], expected: [Event], observed: [Event]) -> Bool {
   (every track in tracks { track.is_from(expected, observed) })
+    and event_count(tracks) == expected.size + observed.size
     and (every i in 0..expected.size { tracks.sum(track => mentions(track.expected, i)) == 1 })
     and (every i in 0..observed.size { tracks.sum(track => mentions(track.observed, i)) == 1 })
+}
+
+pub spec fn event_count(tracks: [Track]) -> Int {
+  tracks.sum(track => track.expected.size + track.observed.size)
 }
 
 pub spec fn Track.is_from(self, expected: [Event], observed: [Event]) -> Bool {

@@ -230,3 +230,47 @@ proof fn surplus_offers_are_right(
   require line.faces(other), offers.size <= i, line.precedes(i - 1 + other.marks.size - j, other, j)
   claim are_offers_right(line, other, costs, offers, i, j)
 }
+
+// What holds of a side between any two steps of the walk back. If one of the other side's events
+// has been used up ahead of its turn, this side's latest event is one that the best pairing needs.
+spec fn Side.can_retreat(self, other: Side, costs: Costs) -> Bool {
+  @line.faces(other.line)
+    and @next <= @line.marks.size
+    and @has_gained.size == @line.marks.size
+    and (every i, has_gained in @has_gained { has_gained == @line.gains(i, other.line, costs) })
+    and @line.is_needed_if_ahead(@next - 1, other.line, other.next, costs)
+}
+
+spec fn Timeline.is_needed_if_ahead(self, i: Int, other: Timeline, j: Int, costs: Costs) -> Bool {
+  cells = @grid(other, costs)
+  @precedes(i, other, j) or cells.best(i + 1, j) > cells.best(i, j)
+}
+
+// Event i is later than the first j of the other side.
+proof fn stepping_back(line: Timeline, other: Timeline, costs: Costs, i: Int, j: Int) {
+  require line.faces(other), 0 <= i < line.marks.size, 0 <= j <= other.marks.size
+  require other.precedes(j - 1, line, i), line.is_needed_if_ahead(i, other, j, costs)
+
+  spec cells = line.grid(other, costs)
+  claim if line.gains(i, other, costs) or not line.precedes(i, other, j) {
+    j > 0
+      and cells.best(i + 1, j) == cells.best(i, j - 1) + cells.pair_saving(i, j - 1)
+      and cells.pair_saving(i, j - 1) > 0
+      and line.is_needed_if_ahead(i - 1, other, j - 1, costs)
+  } else {
+    cells.best(i + 1, j) == cells.best(i, j)
+  }
+
+  if line.precedes(i, other, j) { recording_a_gain(line, other, costs, i, j) }
+  if j > 0 {
+    sides_agree(line, other, costs)
+    latest_pairs_with_latest(other.grid(line, costs), j - 1, i)
+    prove cells.best(i + 1, j)
+      == max(cells.best(i, j), cells.best(i, j - 1) + cells.pair_saving(i, j - 1))
+    prove cells.best(i, j) >= cells.best(i, j - 1)
+    if not line.precedes(i - 1, other, j - 1) {
+      prove cells.columns[j - 1] <= cells.rows[i - 1] <= cells.rows[i]
+      prove cells.best(i, j) >= cells.best(i - 1, j - 1) + cells.pair_saving(i - 1, j - 1)
+    }
+  }
+}
