@@ -6,6 +6,8 @@ pub module
 import ./core/comparison as comparisons
 import ./core/costs as prices
 import ./core/drift
+import ./core/grid { most_saved }
+import ./core/pairing { Link, cost_of, is_pairing }
 import ./core/problem
 import ./core/search
 import ./core/tracks { split }
@@ -99,6 +101,15 @@ pub fn compare(
     result.costs == costs and result.is_priced() and result.adds_up()
   }
 
+  // No other way of pairing the events costs less.
+  claim if succeeds {
+    every rival: List<Link> {
+      if is_pairing(rival, expected, observed) {
+        result.distance <= cost_of(rival, expected, observed, costs, result.delay)
+      }
+    }
+  }
+
   // The delay is one that the caller allowed.
   claim if succeeds { delay.allows(result.delay) }
 
@@ -116,6 +127,15 @@ pub fn compare(
     :best => search.best_delay(by_label, costs, Int.min_value(), Int.max_value())
     :best_between(low, high) if low <= high => search.best_delay(by_label, costs, low, high)
     :best_between(_, _) => fail Problem.empty_delay_range
+  }
+
+  prove every rival: List<Link> {
+    if is_pairing(rival, expected, observed) {
+      cost_of(rival, expected, observed, costs, amount)
+        >= (expected.size + observed.size) * costs.unmatched - most_saved(by_label, costs, amount)
+    }
+  } by {
+    pairing.no_pairing_saves_more(rival, by_label, expected, observed, costs, amount)
   }
 
   comparisons.itemize(by_label, costs, amount, proof_only(expected), proof_only(observed))

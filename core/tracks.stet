@@ -13,6 +13,7 @@ pub data Track { label: Text, expected: List<Mark>, observed: List<Mark> }
 pub fn split(expected: [Event], observed: [Event]) -> List<Track> {
   claim are_tracks_of(result, expected, observed)
   claim every track in result { track.is_sorted() }
+  claim have_distinct_labels(result)
 
   var tracks = group_by_label(expected, observed).values()
   for at in 0..tracks.size { tracks[at].sort() }
@@ -22,6 +23,7 @@ pub fn split(expected: [Event], observed: [Event]) -> List<Track> {
 
 fn group_by_label(expected: [Event], observed: [Event]) -> Map<Text, Track> {
   claim are_tracks_of(result.values(), expected, observed)
+  claim have_distinct_labels(result.values())
 
   var tracks = Map<Text, Track>()
   for index, event in expected {
@@ -79,8 +81,24 @@ fn Track.sort(edit self) {
 pub spec fn are_tracks_of(tracks: [Track], expected: [Event], observed: [Event]) -> Bool {
   (every track in tracks { track.is_from(expected, observed) })
     and event_count(tracks) == expected.size + observed.size
-    and (every i in 0..expected.size { tracks.sum(track => mentions(track.expected, i)) == 1 })
-    and (every i in 0..observed.size { tracks.sum(track => mentions(track.observed, i)) == 1 })
+    and (every i in 0..expected.size { expected_marks(tracks, i) == 1 })
+    and (every i in 0..observed.size { observed_marks(tracks, i) == 1 })
+}
+
+// How many marks stand for the expected event at this position.
+pub spec fn expected_marks(tracks: [Track], index: Int) -> Int {
+  tracks.sum(track => mentions(track.expected, index))
+}
+
+// How many marks stand for the observed event at this position.
+pub spec fn observed_marks(tracks: [Track], index: Int) -> Int {
+  tracks.sum(track => mentions(track.observed, index))
+}
+
+pub spec fn have_distinct_labels(tracks: [Track]) -> Bool {
+  every j in 0..tracks.size {
+    every i in 0..j { tracks[i].label != tracks[j].label }
+  }
 }
 
 pub spec fn event_count(tracks: [Track]) -> Int {
