@@ -3,6 +3,8 @@
 // It lets each event of a track's shorter side choose its nearest partner, even if another event
 // wants the same one. No real pairing can do better.
 
+part proofs/survey
+
 import ./costs { Costs }
 import ./tracks { Mark, Track, is_ascending }
 
@@ -24,12 +26,14 @@ pub type Survey { lanes: List<Lane>, costs: Costs }
 
 pub fn Survey.new(tracks: [Track], costs: Costs) -> Survey {
   proved require every track in tracks { track.is_sorted() }
+  claim result.is_of(tracks, costs)
 
   Survey { lanes: tracks.map(track => Lane.new(track)), costs }
 }
 
 fn Lane.new(track: Track) -> Lane {
   proved require track.is_sorted()
+  claim result.is_of(track)
 
   if track.expected.size <= track.observed.size {
     Lane { choosers: times(track.expected), partners: times(track.observed) }
@@ -49,10 +53,26 @@ fn mirrored_times(marks: [Mark]) -> List<Int> { marks.reversed().map(mark => -1 
 pub fn Survey.range(self, low: Int, high: Int) -> Range? {
   proved require low <= high
   claim if result is some(range) { low <= range.low <= range.high <= high }
+  claim every delay in low..=high {
+    if @coincides(delay) {
+      result is some(range)
+        and range.low <= delay <= range.high
+        and @ceiling(delay) <= range.ceiling
+        and @most_pairs(delay) <= range.most_pairs
+    }
+  }
 
   var range = Range { low: high, high: low, ceiling: 0, most_pairs: 0, coincidences: 0 }
-  for lane in @lanes {
+  for at, lane in @lanes {
     invariant range.is_narrowing(low, high)
+    invariant every delay in low..=high {
+      if @lanes[..at].any(done => done.coincides(delay)) { range.has(delay) }
+    }
+
+    invariant every delay in low..=high { ceiling_of(@lanes[..at], @costs, delay) <= range.ceiling }
+    invariant every delay in low..=high {
+      most_pairs_of(@lanes[..at], @costs, delay) <= range.most_pairs
+    }
 
     lane.add_to(edit range, low, high, @costs)
   }
@@ -63,11 +83,15 @@ pub fn Survey.range(self, low: Int, high: Int) -> Range? {
 fn Lane.add_to(self, edit range: Range, low: Int, high: Int, costs: Costs) {
   proved require low <= high, range.is_narrowing(low, high)
   claim range.is_narrowing(low, high)
+  claim every delay in low..=high {
+    range.takes_in(old range, self, @choosers.size, costs, delay)
+  }
 
   // The partners from `start` to before `end` are those that a chooser can coincide with.
   var start = 0, end = 0
   for at, chooser in @choosers {
     invariant range.is_narrowing(low, high) and 0 <= start <= end <= @partners.size
+    invariant every delay in low..=high { range.takes_in(old range, self, at, costs, delay) }
     invariant if at < @choosers.size and start > 0 { @partners[start - 1] < @choosers[at] + low }
     invariant if at < @choosers.size and end > 0 { @partners[end - 1] <= @choosers[at] + high }
 
@@ -88,6 +112,16 @@ fn Lane.add_to(self, edit range: Range, low: Int, high: Int, costs: Costs) {
     }
 
     saving = costs.saving_after(costs.full_saving(), gap)
+    prove every delay in low..=high {
+      nearest_saving(@partners, chooser + delay, costs) <= saving
+    } by {
+      gap_limits_saving(@partners, chooser + delay, costs, gap)
+    }
+
+    prove every delay in low..=high {
+      if has_partner_at(@partners, chooser + delay) { range.has(delay) }
+    }
+
     range.ceiling += saving
     range.most_pairs += Int(saving > 0)
   }
@@ -203,7 +237,28 @@ inline fn first_not_before(sorted: [Int], start: Int, wanted: i128) -> Int {
 // Whether a range that's being gathered is within these ends. It's inside out until it has a
 // coincidence.
 spec fn Range.is_narrowing(self, low: Int, high: Int) -> Bool {
-  low <= @low and @high <= high and (@coincidences == 0 or @low <= @high)
+  low <= @low and @high <= high and @coincidences >= 0 and (@coincidences == 0 or @low <= @high)
 }
 
 pub spec fn are_by_delay(peaks: [Peak]) -> Bool { peaks.sorted((a, b) => a.delay < b.delay) }
+
+pub spec fn Survey.is_of(self, tracks: [Track], costs: Costs) -> Bool {
+  @costs == costs
+    and @lanes.size == tracks.size
+    and every at, lane in @lanes { lane.is_of(tracks[at]) }
+}
+
+// Whether this delay lines up two events of a track.
+pub spec fn Survey.coincides(self, delay: Int) -> Bool {
+  any lane in @lanes { lane.coincides(delay) }
+}
+
+// What this delay would save if each chooser had its nearest partner.
+pub spec fn Survey.ceiling(self, delay: Int) -> Int { ceiling_of(@lanes, @costs, delay) }
+
+// How many choosers have a partner within reach at this delay.
+pub spec fn Survey.most_pairs(self, delay: Int) -> Int {
+  claim result >= 0
+
+  most_pairs_of(@lanes, @costs, delay)
+}
