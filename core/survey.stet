@@ -3,7 +3,7 @@
 // It lets each event of a track's shorter side choose its nearest partner, even if another event
 // wants the same one. No real pairing can do better.
 
-part proofs/survey
+part proofs/ceilings, proofs/survey
 
 import ./costs { Costs }
 import ./tracks { Mark, Track, is_ascending }
