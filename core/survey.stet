@@ -3,7 +3,7 @@
 // It lets each event of a track's shorter side choose its nearest partner, even if another event
 // wants the same one. No real pairing can do better.
 
-part proofs/ceilings, proofs/survey
+part proofs/ceilings, proofs/survey, proofs/tents
 
 import ./costs { Costs }
 import ./tracks { Mark, Track, is_ascending }
@@ -21,6 +21,11 @@ type Tent { from: Int, top: Int, to: Int, height: Int }
 // A track's times, in order. A chooser coincides with a partner at the delay `partner - chooser`.
 type Lane { choosers: List<Int>, partners: List<Int> }
   claim is_ascending(@choosers) and is_ascending(@partners)
+
+// One of a lane's choosers. `reach` is the widest gap over which a pair saves something.
+type Chooser { time: Int, partners: [Int], costs: Costs, reach: Int }
+  claim is_ascending(@partners)
+  claim @reach * @costs.shift < 2 * @costs.unmatched <= (@reach + 1) * @costs.shift
 
 pub type Survey { lanes: List<Lane>, costs: Costs }
 
@@ -132,46 +137,124 @@ fn Lane.add_to(self, edit range: Range, low: Int, high: Int, costs: Costs) {
 pub fn Survey.peaks(self, low: Int, high: Int) -> List<Peak> {
   claim every peak in result { low <= peak.delay <= high }
   claim are_by_delay(result)
+  claim every delay in low..=high {
+    if @coincides(delay) {
+      any peak in result { peak.delay == delay and @ceiling(delay) <= peak.ceiling }
+    }
+  }
 
   var tents = List<Tent>()
-  for lane in @lanes { lane.add_tents(edit tents, low, high, @costs) }
+  for at, lane in @lanes {
+    invariant are_within(tents, low, high)
+    invariant every delay in low..=high {
+      ceiling_of(@lanes[..at], @costs, delay) <= height_at(tents, delay, @costs.shift)
+    }
+
+    invariant every delay in low..=high {
+      if @lanes[..at].any(done => done.coincides(delay)) { has_top_at(tents, delay) }
+    }
+
+    lane.add_tents(edit tents, low, high, @costs)
+  }
+
   heights_at_tops(tents, @costs.shift)
 }
 
-// Gives each chooser a tent for each partner, over the delays at which that's its nearest one.
 fn Lane.add_tents(self, edit tents: List<Tent>, low: Int, high: Int, costs: Costs) {
-  proved require every tent in tents { low <= tent.top <= high }
-  claim every tent in tents { low <= tent.top <= high }
+  proved require are_within(tents, low, high)
+  claim are_within(tents, low, high)
+  claim every delay in low..=high {
+    has_grown(
+      tents,
+      old tents,
+      delay,
+      costs,
+      @ceiling(@choosers.size, costs, delay),
+      @coincides(delay),
+    )
+  }
 
   reach = costs.reach()
   var start = 0
-  for chooser in @choosers {
-    start = first_not_before(@partners, start, i128(chooser) + low)
-
-    var uncovered = i128(low)
-    for at in max(start - 1, 0)..@partners.size {
-      delay = i128(@partners[at]) - chooser
-      from = max(uncovered, delay - reach)
-      if from > high { break }
-
-      var to = min(delay + reach, i128(high))
-      if @partners.get(at + 1) is some(next) {
-        if next == @partners[at] { continue }  // Partners at one time share a tent.
-        to = min(to, delay + (i128(next) - @partners[at]) / 2)
-      }
-
-      if from > to { continue }
-
-      top = delay.clamp(from, to)
-      height = costs.saving_after(costs.full_saving(), (top - delay).abs())
-      tents.push(Tent { from: Int(from), top: Int(top), to: Int(to), height })
-      uncovered = to + 1
+  for at, chooser in @choosers {
+    invariant are_within(tents, low, high) and 0 <= start <= @partners.size
+    invariant if at < @choosers.size and start > 0 { @partners[start - 1] < @choosers[at] + low }
+    invariant every delay in low..=high {
+      has_grown(
+        tents,
+        old tents,
+        delay,
+        costs,
+        @ceiling(at, costs, delay),
+        @coincides_among(at, delay),
+      )
     }
+
+    start = first_not_before(@partners, start, i128(chooser) + low)
+    Chooser { time: chooser, partners: @partners, costs, reach }.add_tents(
+      edit tents,
+      start,
+      low,
+      high,
+    )
   }
+}
+
+// Adds a tent for each partner, over the delays at which that's the nearest one. The partners
+// before `start` coincide at delays below the range, so only the last of them can be the nearest.
+inline fn Chooser.add_tents(self, edit tents: List<Tent>, start: Int, low: Int, high: Int) {
+  proved require are_within(tents, low, high), 0 <= start <= @partners.size
+  proved require start == 0 or @partners[start - 1] < @time + low
+  claim are_within(tents, low, high)
+  claim every delay in low..=high { @is_covered(tents, old tents, delay) }
+
+  var uncovered = i128(low)
+  for at in max(start - 1, 0)..@partners.size {
+    invariant are_within(tents, low, high) and low <= uncovered
+    invariant @covers_below(uncovered, tents, old tents, low, high)
+    invariant uncovered > high or @is_done_before(at, uncovered)
+
+    delay = i128(@partners[at]) - @time
+    from = max(uncovered, delay - @reach)
+    proof out_of_reach_is_covered(self, tents, old tents, low, high, at, uncovered, from)
+    if from > high { return }
+
+    var to = min(delay + @reach, i128(high))
+    if @partners.get(at + 1) is some(next) {
+      if next == @partners[at] { continue }  // Partners at one time share a tent.
+      to = min(to, delay + (i128(next) - @partners[at]) / 2)
+    }
+
+    if from > to { continue }
+
+    top = delay.clamp(from, to)
+    height = @costs.saving_after(@costs.full_saving(), (top - delay).abs())
+    tent = Tent { from: Int(from), top: Int(top), to: Int(to), height }
+    proof tent_covers_its_delays(self, tents, old tents, low, high, at, tent)
+    tents.push(tent)
+    uncovered = to + 1
+  }
+
+  proof out_of_reach_is_covered(
+    self,
+    tents,
+    old tents,
+    low,
+    high,
+    @partners.size,
+    uncovered,
+    high + 1,
+  )
 }
 
 // Adds up all the tents at each one's top.
 fn heights_at_tops(take tents: List<Tent>, slope: Int) -> List<Peak> {
+  proved require every tent in tents { tent.from <= tent.top <= tent.to }
+  claim every tent in old tents {
+    any peak in result { peak.delay == tent.top }
+  }
+
+  claim every peak in result { peak.ceiling == height_at(old tents, peak.delay, slope) }
   claim every peak in result {
     any tent in old tents { tent.top == peak.delay }
   }
@@ -190,8 +273,26 @@ fn heights_at_tops(take tents: List<Tent>, slope: Int) -> List<Peak> {
     invariant are_by_delay(peaks)
     invariant every peak in peaks { at > 0 and peak.delay <= tents[at - 1].top }
 
+    invariant every k in 0..at {
+      any peak in peaks { peak.delay == tents[k].top }
+    }
+
+    invariant every peak in peaks { peak.ceiling == height_at(old tents, peak.delay, slope) }
+    invariant 0 <= opened <= opening.size and 0 <= closed <= closing.size
+    invariant opened == 0 or (at > 0 and opening[opened - 1].from <= tents[at - 1].top)
+    invariant closed == 0 or (at > 0 and closing[closed - 1].to < tents[at - 1].top)
+    invariant heights == heights_of(opening, opened) - heights_of(closing, closed)
+    invariant base == tops_of(opening, opened) - 2 * tops_of(tents, at) + tops_of(closing, closed)
+    invariant lean == 2 * at - opened - closed
+
     delay = passed.top
     while opening.get(opened) is some(tent) and tent.from <= delay {
+      invariant 0 <= opened <= opening.size
+      invariant opened == 0 or opening[opened - 1].from <= delay
+      invariant heights == heights_of(opening, opened) - heights_of(closing, closed)
+      invariant base == tops_of(opening, opened) - 2 * tops_of(tents, at) + tops_of(closing, closed)
+      invariant lean == 2 * at - opened - closed
+
       heights += tent.height
       base += tent.top
       lean -= 1
@@ -201,6 +302,13 @@ fn heights_at_tops(take tents: List<Tent>, slope: Int) -> List<Peak> {
     base -= 2 * i128(delay)
     lean += 2
     while closing.get(closed) is some(tent) and tent.to < delay {
+      invariant 0 <= closed <= closing.size
+      invariant closed == 0 or closing[closed - 1].to < delay
+      invariant heights == heights_of(opening, opened) - heights_of(closing, closed)
+      invariant base
+        == tops_of(opening, opened) - 2 * tops_of(tents, at + 1) + tops_of(closing, closed)
+      invariant lean == 2 * (at + 1) - opened - closed
+
       heights -= tent.height
       base += tent.top
       lean -= 1
@@ -208,6 +316,17 @@ fn heights_at_tops(take tents: List<Tent>, slope: Int) -> List<Peak> {
     }
 
     if peaks.last()?.delay != delay {
+      proof running_sums_give_height(
+        old tents,
+        opening,
+        opened,
+        tents,
+        at + 1,
+        closing,
+        closed,
+        delay,
+        slope,
+      )
       peaks.push(Peak { delay, ceiling: Int(heights - (base + i128(lean) * delay) * slope) })
     }
   }
