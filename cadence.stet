@@ -6,7 +6,6 @@ pub module
 import ./core/comparison as comparisons
 import ./core/costs as prices
 import ./core/drift
-import ./core/grid { most_saved }
 import ./core/pairing { Link, cost_of, is_pairing }
 import ./core/problem
 import ./core/search
@@ -113,6 +112,20 @@ pub fn compare(
   // The delay is one that the caller allowed.
   claim if succeeds { delay.allows(result.delay) }
 
+  // No pairing costs less at another allowed delay. If one ties, the delay that was found is the
+  // nearer to 0, or else the positive one.
+  claim if succeeds {
+    every other: Int {
+      every rival: List<Link> {
+        if delay.allows(other) and other != result.delay and is_pairing(rival, expected, observed) {
+          cost = cost_of(rival, expected, observed, costs, other)
+          result.distance < cost
+            or (result.distance == cost and search.wins_tie(result.delay, other))
+        }
+      }
+    }
+  }
+
   // A refusal names a fault that the input has, and two of those faults are always refused.
   claim if fails Problem(refusal) { is_caused(refusal, expected, observed, costs, delay) }
   claim if is_caused(:costs_too_large, expected, observed, costs, delay) { fails :costs_too_large }
@@ -129,15 +142,7 @@ pub fn compare(
     :best_between(_, _) => fail Problem.empty_delay_range
   }
 
-  prove every rival: List<Link> {
-    if is_pairing(rival, expected, observed) {
-      cost_of(rival, expected, observed, costs, amount)
-        >= (expected.size + observed.size) * costs.unmatched - most_saved(by_label, costs, amount)
-    }
-  } by {
-    pairing.no_pairing_saves_more(rival, by_label, expected, observed, costs, amount)
-  }
-
+  proof pairing.tables_bound_every_pairing(by_label, expected, observed, costs)
   comparisons.itemize(by_label, costs, amount, proof_only(expected), proof_only(observed))
 }
 

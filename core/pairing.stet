@@ -57,7 +57,29 @@ pub spec fn Link.shift_cost(
   max(offset, -offset) * costs.shift
 }
 
-pub proof fn no_pairing_saves_more(
+pub proof fn tables_bound_every_pairing(
+  tracks: [Track],
+  expected: [Event],
+  observed: [Event],
+  costs: Costs,
+) {
+  require are_tracks_of(tracks, expected, observed), have_distinct_labels(tracks)
+  require every track in tracks { track.is_sorted() }
+
+  spec all_unmatched = (expected.size + observed.size) * costs.unmatched
+  claim every delay: Int {
+    every links: List<Link> {
+      if is_pairing(links, expected, observed) {
+        cost_of(links, expected, observed, costs, delay)
+          >= all_unmatched - most_saved(tracks, costs, delay)
+      }
+    }
+  } by {
+    no_pairing_saves_more(links, tracks, expected, observed, costs, delay)
+  }
+}
+
+proof fn no_pairing_saves_more(
   links: [Link],
   tracks: [Track],
   expected: [Event],
