@@ -84,6 +84,7 @@ pub fn compare(
   }
 
   claim if succeeds { result.is_from(expected, observed) }
+  claim if succeeds { result.event_count() == expected.size + observed.size }
 
   // Only equal labels pair, and only if that costs less than dropping both.
   claim if succeeds {
@@ -99,6 +100,9 @@ pub fn compare(
   claim if succeeds {
     result.costs == costs and result.is_priced() and result.adds_up()
   }
+
+  // Each list is in order of time, and events at one time are in the caller's order.
+  claim if succeeds { result.is_in_order() }
 
   // No other way of pairing the events costs less.
   claim if succeeds {

@@ -59,6 +59,8 @@ pub fn itemize(
   proved require every track in tracks { track.is_sorted() }
   proved require (expected.size + observed.size) * costs.unmatched <= Int.max_value()
   claim if succeeds { result.costs == costs and result.delay == delay }
+  claim if succeeds { result.is_in_order() }
+  claim if succeeds { result.event_count() == expected.size + observed.size }
   claim if succeeds {
     result.is_from(expected, observed) and result.is_priced() and result.adds_up()
   }
@@ -197,7 +199,7 @@ fn Pair.new(label: Str, expected: Mark, observed: Mark, costs: Costs, delay: Int
   }
 }
 
-spec fn Comparison.event_count(self) -> Int { 2 * @pairs.size + @missing.size + @extra.size }
+pub spec fn Comparison.event_count(self) -> Int { 2 * @pairs.size + @missing.size + @extra.size }
 
 // How much less the pairs cost than leaving their events unmatched would.
 spec fn Comparison.saving(self) -> Int {
@@ -242,6 +244,12 @@ pub spec fn Comparison.adds_up(self) -> Bool {
     == @pairs.sum(pair => pair.cost)
       + @missing.sum(event => event.cost)
       + @extra.sum(event => event.cost)
+}
+
+pub spec fn Comparison.is_in_order(self) -> Bool {
+  @pairs.sorted((a, b) => (a.expected_time, a.expected_index) < (b.expected_time, b.expected_index))
+    and @missing.sorted((a, b) => (a.time, a.index) < (b.time, b.index))
+    and @extra.sorted((a, b) => (a.time, a.index) < (b.time, b.index))
 }
 
 // Whether two events have the same label, and an offset that doesn't fit in an Int.

@@ -24,11 +24,11 @@ pub spec fn are_apart(links: [Link]) -> Bool {
     and (every index: Int { observed_uses(links, index) <= 1 })
 }
 
-spec fn expected_uses(links: [Link], index: Int) -> Int {
+pub spec fn expected_uses(links: [Link], index: Int) -> Int {
   links.count(link => link.expected == index)
 }
 
-spec fn observed_uses(links: [Link], index: Int) -> Int {
+pub spec fn observed_uses(links: [Link], index: Int) -> Int {
   links.count(link => link.observed == index)
 }
 
