@@ -204,16 +204,6 @@ pub fn rank(
 
   var ranking = List<Ranked>()
   for index, sequence in stored {
-    invariant every i in 0..stored.size {
-      ranking.count(entry => entry.index == i) == Int(i < index)
-    }
-
-    invariant every entry in ranking { entry.is_from(stored, observed, costs) }
-    invariant every entry in ranking {
-      compare(stored[entry.index].events, observed, costs, delay) returns found
-        and entry.comparison == found
-    }
-
     comparison = compare(sequence.events, observed, costs, delay)
     ranking.push(Ranked { index, name: sequence.name, comparison })
   }

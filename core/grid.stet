@@ -88,9 +88,6 @@ pub proof fn rows_help_columns(grid: Grid, i: Int, j: Int) {
   if grid.rows[i] > grid.columns[j] {
     rows_help_columns(grid.flipped(), j, i)
     flipping_keeps_best(grid, i, j)
-    flipping_keeps_best(grid, i + 1, j)
-    flipping_keeps_best(grid, i, j + 1)
-    flipping_keeps_best(grid, i + 1, j + 1)
   } else if i > 0 {
     latest_pairs_with_latest(grid, i - 1, j)
     rows_compete(grid, i, j)
@@ -119,5 +116,4 @@ pub proof fn next_column_gets_the_rest(grid: Grid, i: Int, j: Int) {
 
   rows_help_columns(grid, i, j)
   latest_pairs_with_latest(grid, i, j)
-  latest_pairs_with_latest(grid, i, j + 1)
 }

@@ -130,10 +130,10 @@ proof fn some_track_holds(link: Link, tracks: [Track], expected: [Event], observ
   require expected[link.expected].label == observed[link.observed].label
   claim any track in tracks { holds(track, link) }
 
+  // Each end is in some track, and only one track has their label.
   prove expected_marks(tracks, link.expected) == 1
-
-  some_term_is_positive(tracks, track => mentions(track.expected, link.expected))
   prove observed_marks(tracks, link.observed) == 1
+
   some_term_is_positive(tracks, track => mentions(track.observed, link.observed))
 }
 
@@ -165,8 +165,6 @@ proof fn tracks_bound_links(links: [Link], tracks: [Track], terms: Terms) {
     parts_add_up(links, last, terms)
     grid_bounds_links(inside, last, terms, last.expected.size, last.observed.size)
     tracks_bound_links(outside, tracks[..tracks.size - 1], terms)
-  } else {
-    prove links.first() is none
   }
 }
 
@@ -190,9 +188,7 @@ proof fn grid_bounds_links(links: [Link], track: Track, terms: Terms, i: Int, j:
   decreases i + j
   claim terms.saving(links) <= grid_of(track, terms.costs, terms.delay).best(i, j)
 
-  if links.first() is some(first) {
-    prove is_among(track.expected, i, first.expected)
-      and is_among(track.observed, j, first.observed)
+  if not links.is_empty() {
     last = Link { expected: track.expected[i - 1].index, observed: track.observed[j - 1].index }
     link_saves_its_cell(last, track, terms, i - 1, j - 1)
     if links.find_where(link => link.expected == last.expected) is some(one) {
@@ -241,17 +237,8 @@ proof fn uncrossing_keeps_the_rest(links: [Link], one: Int, other: Int, terms: T
       - terms.link_saving(joined)
 
   prove identical(rest, links.with_item_at(other, joined).without(one))
-  prove every index: Int {
-    expected_uses(rest, index) == expected_uses(links, index) - Int(gone.expected == index)
-  }
 
-  prove every index: Int {
-    observed_uses(rest, index) == observed_uses(links, index) - Int(gone.observed == index)
-  }
-
-  prove expected_uses(links, gone.expected) <= 1
   prove expected_uses(rest, gone.expected) == 0
-  prove observed_uses(links, gone.observed) <= 1
   prove observed_uses(rest, gone.observed) == 0
 }
 

@@ -69,7 +69,6 @@ pub fn Survey.range(self, low: Int, high: Int) -> Range? {
 
   var range = Range { low: high, high: low, ceiling: 0, most_pairs: 0, coincidences: 0 }
   for at, lane in @lanes {
-    invariant range.is_narrowing(low, high)
     invariant every delay in low..=high {
       if @lanes[..at].any(done => done.coincides(delay)) { range.has(delay) }
     }
@@ -117,16 +116,9 @@ fn Lane.add_to(self, edit range: Range, low: Int, high: Int, costs: Costs) {
     }
 
     saving = costs.saving_after(costs.full_saving(), gap)
-    prove every delay in low..=high {
-      nearest_saving(@partners, chooser + delay, costs) <= saving
-    } by {
-      gap_limits_saving(@partners, chooser + delay, costs, gap)
-    }
 
-    prove every delay in low..=high {
-      if has_partner_at(@partners, chooser + delay) { range.has(delay) }
-    }
-
+    // No delay in the range brings this chooser nearer to a partner than `gap`.
+    prove every delay in low..=high { nearest_saving(@partners, chooser + delay, costs) <= saving }
     range.ceiling += saving
     range.most_pairs += Int(saving > 0)
   }
@@ -145,7 +137,6 @@ pub fn Survey.peaks(self, low: Int, high: Int) -> List<Peak> {
 
   var tents = List<Tent>()
   for at, lane in @lanes {
-    invariant are_within(tents, low, high)
     invariant every delay in low..=high {
       ceiling_of(@lanes[..at], @costs, delay) <= height_at(tents, delay, @costs.shift)
     }
@@ -177,7 +168,6 @@ fn Lane.add_tents(self, edit tents: List<Tent>, low: Int, high: Int, costs: Cost
   reach = costs.reach()
   var start = 0
   for at, chooser in @choosers {
-    invariant are_within(tents, low, high) and 0 <= start <= @partners.size
     invariant if at < @choosers.size and start > 0 { @partners[start - 1] < @choosers[at] + low }
     invariant every delay in low..=high {
       has_grown(
@@ -216,7 +206,6 @@ inline fn Chooser.add_tents(self, edit tents: List<Tent>, start: Int, low: Int, 
 
     delay = i128(@partners[at]) - @time
     from = max(uncovered, delay - @reach)
-    proof out_of_reach_is_covered(self, tents, old tents, low, high, at, uncovered, from)
     if from > high { return }
 
     var to = min(delay + @reach, i128(high))
@@ -234,17 +223,6 @@ inline fn Chooser.add_tents(self, edit tents: List<Tent>, start: Int, low: Int, 
     tents.push(tent)
     uncovered = to + 1
   }
-
-  proof out_of_reach_is_covered(
-    self,
-    tents,
-    old tents,
-    low,
-    high,
-    @partners.size,
-    uncovered,
-    high + 1,
-  )
 }
 
 // Adds up all the tents at each one's top.

@@ -55,8 +55,8 @@ pub fn best_steps(track: Track, costs: Costs, delay: Int) -> List<Step> {
 
   var steps = List<Step>()
   while expected.next + observed.next > 0 {
+    // The steps so far can finish a cheapest pairing of the events that are left.
     invariant expected.can_retreat(observed, costs) and observed.can_retreat(expected, costs)
-    invariant identical(expected.line.grid(observed.line, costs), grid_of(track, costs, delay))
     invariant is_best_walk(steps, grid_of(track, costs, delay), expected.next, observed.next)
     decreases expected.next + observed.next
 
@@ -101,7 +101,7 @@ inline fn sweep(edit expected: Side, edit observed: Side, costs: Costs) -> Int {
   proof start_is_in_step(expected, observed, costs)
   var saving = 0
   while expected.remaining() + observed.remaining() > 0 {
-    invariant expected.is_same_side(old expected) and observed.is_same_side(old observed)
+    // The saving is the textbook's, for the events that have been passed.
     invariant expected.is_in_step(observed, costs) and saving == expected.saved(observed, costs)
     decreases expected.remaining() + observed.remaining()
 
@@ -150,7 +150,6 @@ inline fn Side.pass_event(edit self, edit other: Side, costs: Costs) -> Int {
 
   offer = Offer { time, worth: costs.full_saving() - gain }
   proof leaving_an_offer(@line, other.line, costs, @offers, @next, other.next, offer)
-  proof recording_a_gain(@line, other.line, costs, @next, other.next)
   @offers.push(offer)
   @next += 1
   gain
@@ -170,9 +169,10 @@ inline fn Side.skip_surplus(edit self, other: Side, costs: ProofOnly<Costs>) {
   @next += 1 + @line.marks[@next + wanted + 1..].partition_point(
     mark => i128(mark.time) + @line.delay <= until
   )
+
+  // The offers that were skipped would have lain too deep to be taken.
   prove @line.precedes(@next - 1 + wanted, other.line, other.next)
   proof skipping(@line, other.line, costs, old @next, @next, other.next)
-  proof surplus_offers_are_right(@line, other.line, costs, @offers, @next, other.next)
 }
 
 // Steps back over this side's event, which was the last to be passed. If that's paired, it steps

@@ -60,9 +60,6 @@ proof fn lanes_bound_tracks(
     last = lanes.size - 1
     lanes_bound_tracks(lanes[..last], tracks[..last], costs, delay, other, per_pair)
     lane_bounds_track(lanes[last], tracks[last], costs, delay, other, per_pair)
-    prove most_pairs_of(lanes, costs, delay)
-      == most_pairs_of(lanes[..last], costs, delay)
-        + lanes[last].most_pairs(lanes[last].choosers.size, costs, delay)
   }
 }
 
@@ -199,9 +196,6 @@ proof fn caps_bound_grid(cells: Grid, nearby: Grid, caps: [Int], per_pair: Int, 
     caps_bound_grid(cells, nearby, caps, per_pair, i - 1, j)
     caps_bound_grid(cells, nearby, caps, per_pair, i, j - 1)
     caps_bound_grid(cells, nearby, caps, per_pair, i - 1, j - 1)
-    prove is_capped(cells, nearby, caps[i - 1], per_pair, i - 1, j - 1)
-    prove caps[..i].count(cap => cap > 0)
-      == caps[..i - 1].count(cap => cap > 0) + Int(caps[i - 1] > 0)
   }
 }
 
@@ -215,9 +209,6 @@ proof fn tracks_are_convex(lanes: [Lane], tracks: [Track], costs: Costs, delay: 
     last = lanes.size - 1
     tracks_are_convex(lanes[..last], tracks[..last], costs, delay)
     grid_is_convex(lane, tracks[last], costs, delay, lane.choosers.size, lane.partners.size)
-    prove 2 * chooser_grid(tracks[last], costs, delay).best_of_all()
-      <= chooser_grid(tracks[last], costs, delay - 1).best_of_all()
-        + chooser_grid(tracks[last], costs, delay + 1).best_of_all()
   }
 }
 
@@ -245,9 +236,6 @@ proof fn cell_is_straight(lane: Lane, track: Track, costs: Costs, delay: Int, i:
   claim 2 * chooser_grid(track, costs, delay).pair_saving(i, j)
     == chooser_grid(track, costs, delay - 1).pair_saving(i, j)
       + chooser_grid(track, costs, delay + 1).pair_saving(i, j)
-
-  prove lane.partners[lane_index(track, lane.partners.size, j)]
-    != lane.choosers[lane_index(track, lane.choosers.size, i)] + delay
 
   lane_matches_grid(lane, track, costs, delay - 1, i, j)
   lane_matches_grid(lane, track, costs, delay, i, j)

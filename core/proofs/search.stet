@@ -74,7 +74,6 @@ proof fn two_delays_tie(tracks: [Track], costs: Costs, one: Int, other: Int) {
     two_delays_tie(tracks[..tracks.size - 1], costs, one, other)
     if costs.shift == 0 {
       prove grid_of(last, costs, one).rows == grid_of(last, costs, other).rows
-      prove identical(grid_of(last, costs, one), grid_of(last, costs, other))
     }
   }
 }
@@ -98,7 +97,6 @@ proof fn winner_is_tried_or_coincides(
 
   if best != first and low < best < high {
     prove outranks(best, first, tracks, costs) and most_saved(tracks, costs, first) >= 0
-    prove outranks(best, best - 1, tracks, costs) and outranks(best, best + 1, tracks, costs)
     survey.ceiling_holds(bounds, tracks, costs, best)
     if not bounds.coincides(best) {
       survey.convex_between_coincidences(bounds, tracks, costs, best)
@@ -123,7 +121,6 @@ proof fn slack_covers_winner(search: Search, range: Range, center: Int, more: In
       center,
       per_pair,
     )
-    prove per_pair * search.bounds.most_pairs(search.winner()) <= per_pair * range.most_pairs
   }
 }
 

@@ -85,12 +85,3 @@ spec fn Range.takes_in(
     and @most_pairs >= earlier.most_pairs + lane.most_pairs(few, costs, delay)
     and (@has(delay) or not (earlier.has(delay) or lane.coincides_among(few, delay)))
 }
-
-proof fn gap_limits_saving(partners: [Int], time: Int, costs: Costs, gap: Int) {
-  require every partner in partners { max(partner - time, time - partner) >= gap }
-  claim nearest_saving(partners, time, costs) <= max(2 * costs.unmatched - gap * costs.shift, 0)
-
-  prove every partner in partners {
-    saving_between(partner, time, costs) <= 2 * costs.unmatched - gap * costs.shift
-  }
-}

@@ -111,8 +111,6 @@ proof fn sides_agree(line: Timeline, other: Timeline, costs: Costs) {
     every j in 0..=other.marks.size {
       line.grid(other, costs).best(i, j) == other.grid(line, costs).best(j, i)
     }
-  } by {
-    flipping_keeps_best(line.grid(other, costs), i, j)
   }
 }
 
@@ -148,8 +146,6 @@ proof fn taking_an_offer(
     are_offers_right(line, other, costs, offers[..offers.size - 1], i, j + 1)
   }
 
-  prove not line.precedes(i - 1 + other.marks.size - j, other, j)
-  prove cells.gain(i, j) == offered(offers, 0, cells.columns[j], costs)
   if j + 1 < other.marks.size {
     prove i == 0 or cells.rows[i - 1] <= cells.columns[j]
     prove every kept in 1..=i {
@@ -196,10 +192,7 @@ proof fn leaving_an_offer(
 
   claim are_offers_right(line, other, costs, offers + [offer], i + 1, j)
 
-  if j < other.marks.size {
-    latest_pairs_with_latest(cells, i, j)
-    prove cells.gain(i + 1, j) == offered(offers + [offer], 0, cells.columns[j], costs)
-  }
+  if j < other.marks.size { latest_pairs_with_latest(cells, i, j) }
 }
 
 // If the other side has no offers, events that come before its next one gain nothing.
@@ -215,20 +208,7 @@ proof fn skipping(line: Timeline, other: Timeline, costs: Costs, from: Int, to: 
     skipping(line, other, costs, from, to - 1, j)
     sides_agree(line, other, costs)
     taking_an_offer(other, line, costs, [], j, to - 1)
-    recording_a_gain(line, other, costs, to - 1, j)
   }
-}
-
-proof fn surplus_offers_are_right(
-  line: Timeline,
-  other: Timeline,
-  costs: Costs,
-  offers: [Offer],
-  i: Int,
-  j: Int,
-) {
-  require line.faces(other), offers.size <= i, line.precedes(i - 1 + other.marks.size - j, other, j)
-  claim are_offers_right(line, other, costs, offers, i, j)
 }
 
 // What holds of a side between any two steps of the walk back. If one of the other side's events
@@ -262,15 +242,7 @@ proof fn stepping_back(line: Timeline, other: Timeline, costs: Costs, i: Int, j:
   }
 
   if line.precedes(i, other, j) { recording_a_gain(line, other, costs, i, j) }
-  if j > 0 {
-    sides_agree(line, other, costs)
-    latest_pairs_with_latest(other.grid(line, costs), j - 1, i)
-    prove cells.best(i + 1, j)
-      == max(cells.best(i, j), cells.best(i, j - 1) + cells.pair_saving(i, j - 1))
-    prove cells.best(i, j) >= cells.best(i, j - 1)
-    if not line.precedes(i - 1, other, j - 1) {
-      prove cells.columns[j - 1] <= cells.rows[i - 1] <= cells.rows[i]
-      prove cells.best(i, j) >= cells.best(i - 1, j - 1) + cells.pair_saving(i - 1, j - 1)
-    }
-  }
+
+  // If event i is needed, its partner is the last of those j.
+  if j > 0 { latest_pairs_with_latest(other.grid(line, costs), j - 1, i) }
 }

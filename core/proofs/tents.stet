@@ -65,29 +65,6 @@ spec fn Chooser.is_done_before(self, at: Int, delay: Int) -> Bool {
   }
 }
 
-proof fn out_of_reach_is_covered(
-  chooser: Chooser,
-  tents: [Tent],
-  earlier: [Tent],
-  low: Int,
-  high: Int,
-  at: Int,
-  from: Int,
-  end: Int,
-) {
-  require 0 <= at <= chooser.partners.size, from > high or chooser.is_done_before(at, from)
-  require at == chooser.partners.size
-    or end <= max(from, chooser.partners[at] - chooser.time - chooser.reach)
-  require chooser.covers_below(from, tents, earlier, low, high)
-  claim chooser.covers_below(end, tents, earlier, low, high)
-
-  prove every delay in low..=high {
-    if from <= delay < end { chooser.is_covered(tents, earlier, delay) }
-  } by {
-    gap_limits_saving(chooser.partners, chooser.time + delay, chooser.costs, chooser.reach + 1)
-  }
-}
-
 proof fn tent_covers_its_delays(
   chooser: Chooser,
   tents: [Tent],
@@ -125,13 +102,6 @@ proof fn tent_is_high_enough(chooser: Chooser, at: Int, tent: Tent, delay: Int) 
   claim tent.height_at(delay, chooser.costs.shift)
     >= nearest_saving(chooser.partners, time, chooser.costs)
   claim if has_partner_at(chooser.partners, time) { tent.top == delay }
-
-  gap = max(chooser.partners[at] - time, time - chooser.partners[at])
-  prove every partner in chooser.partners { max(partner - time, time - partner) >= gap }
-  gap_limits_saving(chooser.partners, time, chooser.costs, gap)
-  prove gap * chooser.costs.shift <= chooser.reach * chooser.costs.shift
-  prove tent.height_at(delay, chooser.costs.shift)
-    >= 2 * chooser.costs.unmatched - gap * chooser.costs.shift
 }
 
 spec fn heights_of(tents: [Tent], few: Int) -> Int {
@@ -223,9 +193,5 @@ proof fn tents_are_three_ramps(tents: [Tent], delay: Int, slope: Int) {
       + tents.sum(tent => tent.bend(delay, slope))
       + tents.sum(tent => tent.cut(delay, slope))
 
-  if tents.last() is some(last) {
-    tents_are_three_ramps(tents[..tents.size - 1], delay, slope)
-    prove last.height_at(delay, slope)
-      == last.rise(delay, slope) + last.bend(delay, slope) + last.cut(delay, slope)
-  }
+  if tents.last() is some(last) { tents_are_three_ramps(tents[..tents.size - 1], delay, slope) }
 }
