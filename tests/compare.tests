@@ -14,6 +14,13 @@ test "early, late, missing and extra events are listed with their costs" {
   expect found.distance == 150 and found.victor_purpura() == 3.0
 }
 
+test "one unit of time makes an event early or late" {
+  found = compare(taps([0, 500, 1000]), taps([-1, 500, 1001]), costs)
+  expect found.early().map(pair => pair.offset) == [-1]
+  expect found.on_time().map(pair => pair.offset) == [0]
+  expect found.late().map(pair => pair.offset) == [1]
+}
+
 test "events with different labels don't pair, even at the same time" {
   found = compare([Event { label: "kick", time: 7 }], [Event { label: "Kick", time: 7 }], costs)
   expect found.pairs.is_empty() and found.distance == 100
