@@ -11,11 +11,12 @@
 3. Two events are never paired when dropping both would cost less.
 4. The itemized costs add up exactly to the distance, and each is the price that I set.
 5. No other way of pairing my events costs less than the distance.
-6. No delay that I allowed gives a smaller distance than the one that was found.
-7. A ranking has each stored sequence once, and never puts a farther one before a nearer one.
+6. The delay that was found is one that I allowed, and no other that I allowed gives a smaller distance.
+7. A ranking has each stored sequence once, compared with my costs and delay, and never puts a farther one before a nearer one.
+8. My call is only refused for the fault that its `Problem` names.
 
 ## Other rules
-- If several pairings cost the same, the same input always gets the same one, but which one isn't promised. With free shifts, it needn't pair the nearest events.
+- If several pairings cost the same, the same input always gets the same one, but which one isn't promised. With free shifts, it needn't pair the nearest events, so a call can fail with `:offset_too_large` although another pairing's offsets would fit.
 - Labels are compared byte for byte, and may be empty.
 - Events at one time are listed in the order in which they were given.
 - If one stored sequence can't be compared, the whole ranking fails. With nothing stored, the ranking is empty, whatever the costs and the delay are.
