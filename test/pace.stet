@@ -1,0 +1,41 @@
+// Checks that a search takes about as long on awkward sequences as on plain ones of their size.
+import cadence { Costs, Event, compare }
+import random
+
+const costs = Costs { shift: 1, unmatched: 50 }
+
+// This leaves room for a busy machine. Work that grows too fast is well past it at these sizes.
+const most_slowdown = 6
+
+fn search_time(expected: [Event], observed: [Event]) -> Duration {
+  start = Clock.monotonic()
+  _ = compare(expected, observed, costs, :best)
+  Clock.monotonic() - start
+}
+
+// A busy machine can slow any one run, so it takes three slow ones to fail.
+fn check_pace(name: Str, expected: [Event], observed: [Event], plain: Duration) {
+  for _ in 0..3 {
+    taken = search_time(expected, observed)
+    Console.print("{name}: {taken}, against {plain}")
+    if taken <= plain * most_slowdown { return }
+  }
+
+  panic("the search is slow for {name}")
+}
+
+fn scatter(edit rng: random.Rng, size: Int, span: Int) -> List<Event> {
+  List.filled_by(size, _ => Event { label: "tap", time: rng.below(span) })
+}
+
+fn check_other_labels() {
+  var rng = random.new(1)
+  pattern = scatter(edit rng, 50, 50_000)
+  recording = scatter(edit rng, 100_000, 100_000_000)
+  jobs = List.filled_by(100_000, k => Event { label: "job {k}", time: 1000 * k })
+  plain = search_time(pattern, recording)
+  check_pace("labels that are only observed", pattern, recording + jobs, plain)
+  check_pace("labels that are only expected", recording + jobs, pattern, plain)
+}
+
+fn main() { check_other_labels() }
