@@ -22,6 +22,9 @@ type Trial { delay: Int, saving: Int }
 
 type Search { tracks: [Track], costs: Costs, bounds: Survey, low: Int, high: Int, best: Trial }
   claim every track in @tracks { track.is_sorted() }
+
+  // Each step of a search visits all of its tracks, so one that can't pair would slow every step.
+  claim every track in @tracks { track.expected.size > 0 and track.observed.size > 0 }
   claim @bounds.is_of(@tracks, @costs)
   claim @low <= @best.delay <= @high and @best.saving == most_saved(@tracks, @costs, @best.delay)
 
