@@ -35,24 +35,19 @@ pub fn best_delay(tracks: [Track], costs: Costs, low: Int, high: Int) -> Int {
   claim is_winner(result, tracks, costs, low, high)
   claim if costs.shift == 0 { result == nearest_zero(low, high) }
 
-  can_pair = tracks.any(track => not track.expected.is_empty() and not track.observed.is_empty())
-  if costs.shift == 0 or not can_pair {
-    proof every_delay_ties(tracks, costs, low, high, nearest_zero(low, high))
-    return nearest_zero(low, high)
+  common = tracks.filter(track => track.can_pair())
+  first = nearest_zero(low, high)
+  proof common_tracks_save_it_all(tracks, costs)
+  if costs.shift == 0 or common.is_empty() {
+    proof every_delay_ties(tracks, costs, low, high, first)
+    return first
   }
 
-  best = Trial.at(tracks, costs, nearest_zero(low, high))
-  var search = Search { tracks, costs, bounds: Survey.new(tracks, costs), low, high, best }
+  best = Trial.at(common, costs, first)
+  var search = Search { tracks: common, costs, bounds: Survey.new(common, costs), low, high, best }
   _ = search.try_delay(low)
   _ = search.try_delay(high)
-  proof winner_is_tried_or_coincides(
-    search.bounds,
-    tracks,
-    costs,
-    low,
-    high,
-    nearest_zero(low, high),
-  )
+  proof winner_is_tried_or_coincides(search.bounds, common, costs, low, high, first)
   if search.bounds.range(low, high) is some(whole) { search.explore(whole) }
   search.best.delay
 }

@@ -67,6 +67,8 @@ fn group_by_label(expected: [Event], observed: [Event]) -> Map<Text, Track> {
 
 fn Track.new(label: Str) -> Track { Track { label, expected: [], observed: [] } }
 
+pub fn Track.can_pair(self) -> Bool { not @expected.is_empty() and not @observed.is_empty() }
+
 fn Track.sort(edit self) {
   claim @is_sorted()
   claim every i: Int { mentions(@expected, i) == mentions(old @expected, i) }

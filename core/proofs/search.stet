@@ -48,6 +48,15 @@ spec fn is_nearest_zero(delay: Int, low: Int, high: Int) -> Bool {
   low <= high and delay == max(low, min(high, 0))
 }
 
+proof fn common_tracks_save_it_all(tracks: [Track], costs: Costs) {
+  spec common = tracks.filter(track => track.can_pair())
+  claim every delay: Int {
+    most_saved(common, costs, delay) == most_saved(tracks, costs, delay)
+  }
+
+  if not tracks.is_empty() { common_tracks_save_it_all(tracks[..tracks.size - 1], costs) }
+}
+
 proof fn every_delay_ties(tracks: [Track], costs: Costs, low: Int, high: Int, first: Int) {
   require is_nearest_zero(first, low, high)
   require every track in tracks {
