@@ -38,4 +38,27 @@ fn check_other_labels() {
   check_pace("labels that are only expected", recording + jobs, pattern, plain)
 }
 
-fn main() { check_other_labels() }
+// Bursts that are far apart, each with `size` events that fall within `width` of its start.
+fn bursts(edit rng: random.Rng, count: Int, size: Int, width: Int) -> List<Event> {
+  starts = scatter(edit rng, count, 1 << 40)
+  List.filled_by(count * size, k => Event {
+    label: "tap",
+    time: starts[k / size].time + rng.below(width),
+  })
+}
+
+fn check_bursts() {
+  var rng = random.new(2)
+  plain = search_time(bursts(edit rng, 2000, 1, 1), bursts(edit rng, 2000, 1, 1))
+  check_pace(
+    "bursts of five",
+    bursts(edit rng, 400, 5, 10_000),
+    bursts(edit rng, 400, 5, 10_000),
+    plain,
+  )
+}
+
+fn main() {
+  check_other_labels()
+  check_bursts()
+}
