@@ -56,6 +56,16 @@ fn check_bursts() {
     bursts(edit rng, 400, 5, 10_000),
     plain,
   )
+
+  // The bursts are in the longer list. In the shorter, tight ones are still slow (see README.md).
+  for _ in 0..12 {
+    size = 2 + rng.below(30)
+    width = [1, 100, 10_000, 1_000_000][rng.below(4)]
+    longer = bursts(edit rng, 2000 / size + 1, size, width)
+    shorter = bursts(edit rng, 2000, 1, 1)
+    (expected, observed) = if rng.below(2) == 0 { (longer, shorter) } else { (shorter, longer) }
+    check_pace("bursts of {size} within {width}", expected, observed, plain)
+  }
 }
 
 fn main() {
