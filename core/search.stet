@@ -14,8 +14,9 @@ import ./survey { Peak, Range, Survey, are_by_delay }
 import ./sweep
 import ./tracks { Track }
 
-// A range is halved until each event that can pair has about this many coincidences in it, and then
-// those are bounded one by one. This only affects speed and memory.
+// A range is halved until it has about this many coincidences for each of the survey's choosers,
+// and then those are bounded one by one. Choosers with no partner in the range count too, since
+// each halving visits them all. This only affects speed and memory.
 const few_coincidences = 4
 
 type Trial { delay: Int, saving: Int }
@@ -73,6 +74,7 @@ fn Search.explore(edit self, whole: Range) {
   claim identical(self, Search { ..old self, best: @best })
   claim if (old self).has_won() or @holds_winner(whole) { @has_won() }
 
+  choosers = @tracks.sum(track => min(track.expected.size, track.observed.size))
   var waiting = Heap.of([whole], is_more_promising)
   while waiting.pop(is_more_promising) is some(range) and @has_hope(range) {
     invariant @is_queue(waiting)
@@ -80,7 +82,7 @@ fn Search.explore(edit self, whole: Range) {
       @has_won() or @awaits_winner(waiting)
     }
 
-    if range.coincidences <= i128(range.most_pairs) * few_coincidences {
+    if range.coincidences <= choosers * few_coincidences {
       @settle(@tightened(range))
     } else {
       @halve(@tightened(range), edit waiting)
