@@ -15,3 +15,10 @@ test "a label can't add a line to the report" {
   report = "{compare([Event { label: "a\nb", time: 0 }], [], costs)}"
   expect report.lines().size == 5
 }
+
+test "a drift that rounds to nothing has no minus sign" {
+  beat = List.filled_by(200, k => 1000 * k)
+  played = beat.map(time => time + Int(time == 50_000))
+  report = "{compare(taps(beat), taps(played), costs)}"
+  expect report.lines()[2] == "drift: steady, 0.0 from first to last, jitter 0.1"
+}
