@@ -24,7 +24,8 @@ pub data Drift {
 
 pub Drift is Shown {
   fn text(self) -> Text {
-    "{@trend.name.replace("_", " ")}, {@total.to_fixed(1)} from first to last, jitter {@jitter.to_fixed(1)}"
+    total = @total.round_to(1).to_fixed(1)  // Rounding first keeps a tiny fall from being "-0.0".
+    "{@trend.name.replace("_", " ")}, {total} from first to last, jitter {@jitter.to_fixed(1)}"
   }
 }
 
