@@ -138,3 +138,43 @@ test "on a coarse grid over a wide span, where many delays tie, the search takes
   bounded = compare(expected, observed, prices, :best_between(low, high))
   expect (bounded.distance, bounded.delay) == best_of(expected, observed, prices, allowed)
 }
+
+// Near an end of Int's range, near 0 or halfway to an end, so that sums and differences overflow.
+fn far_time(edit rng: random.Rng) -> Int {
+  inward = rng.below([4, 100, 1 << 61][rng.below(3)])
+  places = [
+    Int.min_value() + inward,
+    -(1 << 62) + inward,
+    inward - 2,
+    (1 << 62) - inward,
+    Int.max_value() - inward,
+  ]
+  places[rng.below(places.size)]
+}
+
+fn far_events(edit rng: random.Rng) -> List<Event> {
+  List.filled_by(rng.below(6), _ => Event { label: "{rng.below(4) / 3}", time: far_time(edit rng) })
+}
+
+test "with huge times, costs and ranges, the search is exact and its answer can be printed" (
+  seed: Int,
+) {
+  var rng = random.new(seed)
+  expected = far_events(edit rng)
+  observed = far_events(edit rng)
+  dearest = Int.max_value() / max(expected.size + observed.size, 1)
+  prices = Costs {
+    shift: [1, 3, 1 << 31, 1 << 62][rng.below(4)],
+    unmatched: [1, 40, 1 + rng.below(dearest), dearest][rng.below(4)],
+  }
+
+  (one, other) = (far_time(edit rng), far_time(edit rng))
+  (low, high) = (min(one, other), max(one, other))
+  coincidences = expected.flat_map(a => observed.filter_map(b => b.time.checked_sub(a.time)))
+  allowed = (coincidences + [low, 0, high]).filter(delay => low <= delay <= high)
+  trials = allowed.map(delay => (cheapest_of_all(expected, observed, prices, delay), delay))
+  found = compare(expected, observed, prices, :best_between(low, high))
+  expect (i128(found.distance), found.delay)
+    == trials.min_by(((distance, delay)) => (distance, i128(delay).abs(), delay < 0))
+  expect "{found}".starts_with("distance {found.distance} at delay {found.delay}\n")
+}
