@@ -98,3 +98,19 @@ test "the distance is a metric" (seed: Int) {
   expect direct == compare(c, a, prices).distance
   expect direct <= compare(a, b, prices).distance + compare(b, c, prices).distance
 }
+
+// Crossed pairs often cost the same, so no claim rules them out.
+test "a player who is over a beat behind is equally late each time" {
+  found = compare(taps([0, 10, 20]), taps([25, 35, 45]), costs)
+  expect found.pairs.map(pair => pair.offset) == [25, 25, 25]
+  expect found.drift()?.trend == :steady
+}
+
+test "pairs with one label never cross" (seed: Int) {
+  var rng = random.new(seed)
+  expected = scatter(edit rng, 30, 100, 2)
+  observed = scatter(edit rng, 30, 100, 2)
+  found = compare(expected, observed, some_costs(edit rng))
+  own = found.pairs.filter(pair => pair.label == "0")
+  expect own.is_sorted_by(pair => (pair.observed_time, pair.observed_index))
+}
