@@ -3,7 +3,7 @@
 import big { Integer }
 
 // A drift is only called one if it's this many standard errors, so that jitter seldom passes for
-// it.
+// it, unless there are only a few pairs.
 const standard_errors = 3
 
 // Whether the observed events get later and later, or earlier and earlier.
