@@ -133,17 +133,6 @@ proof fn some_track_holds(link: Link, tracks: [Track], expected: [Event], observ
   // Each end is in some track, and only one track has their label.
   prove expected_marks(tracks, link.expected) == 1
   prove observed_marks(tracks, link.observed) == 1
-
-  some_term_is_positive(tracks, track => mentions(track.observed, link.observed))
-}
-
-proof fn some_term_is_positive(tracks: [Track], term: fn(Track) -> Int) {
-  require tracks.sum(term) > 0
-  claim any track in tracks { term(track) > 0 }
-
-  if tracks.last() is some(last) and term(last) <= 0 {
-    some_term_is_positive(tracks[..tracks.size - 1], term)
-  }
 }
 
 proof fn tracks_bound_links(links: [Link], tracks: [Track], terms: Terms) {

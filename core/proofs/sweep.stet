@@ -119,14 +119,6 @@ proof fn start_is_in_step(one: Side, other: Side, costs: Costs) {
   claim one.is_in_step(other, costs)
 }
 
-proof fn recording_a_gain(line: Timeline, other: Timeline, costs: Costs, i: Int, j: Int) {
-  require line.faces(other), line.meets(i, other, j), line.precedes(i, other, j)
-
-  spec cells = line.grid(other, costs)
-  claim line.gains(i, other, costs) == (cells.best(i + 1, j) > cells.best(i, j))
-  claim line.meets(i + 1, other, j)
-}
-
 // The other side's event j takes this side's top offer.
 proof fn taking_an_offer(
   line: Timeline,
@@ -147,7 +139,7 @@ proof fn taking_an_offer(
   }
 
   if j + 1 < other.marks.size {
-    prove i == 0 or cells.rows[i - 1] <= cells.columns[j]
+    // Each offer that's left moves up one place in the stack.
     prove every kept in 1..=i {
       cells.gain(kept, j + 1)
         == max(cells.gain(kept - 1, j) - (cells.columns[j + 1] - cells.columns[j]), 0)
@@ -240,8 +232,6 @@ proof fn stepping_back(line: Timeline, other: Timeline, costs: Costs, i: Int, j:
   } else {
     cells.best(i + 1, j) == cells.best(i, j)
   }
-
-  if line.precedes(i, other, j) { recording_a_gain(line, other, costs, i, j) }
 
   // If event i is needed, its partner is the last of those j.
   if j > 0 { latest_pairs_with_latest(other.grid(line, costs), j - 1, i) }
