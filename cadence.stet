@@ -6,7 +6,7 @@ pub module
 import ./core/comparison as comparisons
 import ./core/costs as prices
 import ./core/drift
-import ./core/pairing { Link, cost_of, is_pairing }
+import ./core/pairing { Link, cost_of, is_pairing, total_offset_of }
 import ./core/problem
 import ./core/search
 import ./core/tracks { split }
@@ -109,6 +109,16 @@ pub fn compare(
     every rival: List<Link> {
       if is_pairing(rival, expected, observed) {
         result.distance <= cost_of(rival, expected, observed, costs, result.delay)
+      }
+    }
+  }
+
+  // With free shifts, no other pairing that costs as little has a smaller total of offsets.
+  claim if succeeds and costs.shift == 0 {
+    every rival: List<Link> {
+      if is_pairing(rival, expected, observed)
+          and cost_of(rival, expected, observed, costs, result.delay) == result.distance {
+        result.total_offset() <= total_offset_of(rival, expected, observed, result.delay)
       }
     }
   }

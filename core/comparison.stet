@@ -201,6 +201,11 @@ fn Pair.new(label: Str, expected: Mark, observed: Mark, costs: Costs, delay: Int
 
 pub spec fn Comparison.event_count(self) -> Int { 2 * @pairs.size + @missing.size + @extra.size }
 
+// The total of the pairs' offsets, ignoring sign.
+pub spec fn Comparison.total_offset(self) -> Int {
+  @pairs.sum(pair => max(pair.offset, -pair.offset))
+}
+
 // How much less the pairs cost than leaving their events unmatched would.
 spec fn Comparison.saving(self) -> Int {
   2 * @costs.unmatched * @pairs.size - @pairs.sum(pair => pair.cost)

@@ -16,6 +16,19 @@ pub fn cheapest_of_all(expected: [Event], observed: [Event], costs: Costs, delay
   best
 }
 
+// Lists the offsets of each way of pairing the events, crossed or not.
+pub fn all_pairings(expected: [Event], observed: [Event], delay: Int) -> List<List<i128>> {
+  first = expected.first() else return [[]]
+  var pairings = all_pairings(expected[1..], observed, delay)
+  for at, partner in observed {
+    if partner.label != first.label { continue }
+    rests = all_pairings(expected[1..], observed[..at] + observed[at + 1..], delay)
+    pairings.append(rests.map(rest => rest + [i128(partner.time) - first.time - delay]))
+  }
+
+  pairings
+}
+
 // Victor and Purpura's table, over the events in order of label and then time.
 pub fn textbook(expected: [Event], observed: [Event], costs: Costs, delay: Int) -> Int {
   columns = observed.sorted_by(event => (event.label[..], event.time))
@@ -51,4 +64,21 @@ pub fn scatter(edit rng: random.Rng, most: Int, span: Int, labels: Int) -> List<
 
 pub fn some_costs(edit rng: random.Rng) -> Costs {
   Costs { shift: rng.below(5), unmatched: 1 + rng.below([3, 20, 300][rng.below(3)]) }
+}
+
+// Near an end of Int's range, near 0 or halfway to an end, so that sums and differences overflow.
+pub fn far_time(edit rng: random.Rng) -> Int {
+  inward = rng.below([4, 100, 1 << 61][rng.below(3)])
+  places = [
+    Int.min_value() + inward,
+    -(1 << 62) + inward,
+    inward - 2,
+    (1 << 62) - inward,
+    Int.max_value() - inward,
+  ]
+  places[rng.below(places.size)]
+}
+
+pub fn far_events(edit rng: random.Rng) -> List<Event> {
+  List.filled_by(rng.below(6), _ => Event { label: "{rng.below(4) / 3}", time: far_time(edit rng) })
 }

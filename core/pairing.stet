@@ -51,10 +51,24 @@ pub spec fn Link.shift_cost(
   costs: Costs,
   delay: Int,
 ) -> Int {
+  @gap(expected, observed, delay) * costs.shift
+}
+
+// How far apart the linked events are in all, after the delay.
+pub spec fn total_offset_of(
+  links: [Link],
+  expected: [Event],
+  observed: [Event],
+  delay: Int,
+) -> Int {
+  links.sum(link => link.gap(expected, observed, delay))
+}
+
+pub spec fn Link.gap(self, expected: [Event], observed: [Event], delay: Int) -> Int {
   due = expected.get(@expected) else return 0
   seen = observed.get(@observed) else return 0
   offset = seen.time - due.time - delay
-  max(offset, -offset) * costs.shift
+  max(offset, -offset)
 }
 
 pub proof fn tables_bound_every_pairing(

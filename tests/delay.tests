@@ -1,6 +1,8 @@
 import cadence { Costs, Event, compare }
 import random
-import ../core/model { cheapest_of_all, scatter, some_costs, taps, taps_of_bits, textbook }
+import ../core/model {
+  cheapest_of_all, far_events, far_time, scatter, some_costs, taps, taps_of_bits, textbook,
+}
 
 const costs = Costs { shift: 1, unmatched: 50 }
 
@@ -137,23 +139,6 @@ test "on a coarse grid over a wide span, where many delays tie, the search takes
   allowed = grid.filter(delay => low <= delay <= high) + [low, high]
   bounded = compare(expected, observed, prices, :best_between(low, high))
   expect (bounded.distance, bounded.delay) == best_of(expected, observed, prices, allowed)
-}
-
-// Near an end of Int's range, near 0 or halfway to an end, so that sums and differences overflow.
-fn far_time(edit rng: random.Rng) -> Int {
-  inward = rng.below([4, 100, 1 << 61][rng.below(3)])
-  places = [
-    Int.min_value() + inward,
-    -(1 << 62) + inward,
-    inward - 2,
-    (1 << 62) - inward,
-    Int.max_value() - inward,
-  ]
-  places[rng.below(places.size)]
-}
-
-fn far_events(edit rng: random.Rng) -> List<Event> {
-  List.filled_by(rng.below(6), _ => Event { label: "{rng.below(4) / 3}", time: far_time(edit rng) })
 }
 
 test "with huge times, costs and ranges, the search is exact and its answer can be printed" (
