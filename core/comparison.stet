@@ -135,14 +135,14 @@ fn Comparison.add_track(
     fails :offset_too_large and @costs.shift == 0 and has_huge_offset(expected, observed, @delay)
   }
 
-  spec cells = grid_of(track, old @costs, old @delay)
+  spec cells = grid_of(track, (old @costs).weights(), old @delay)
   claim if succeeds {
     @event_count() == (old self).event_count() + track.expected.size + track.observed.size
   }
 
   claim if succeeds { @saving() == (old self).saving() + cells.best_of_all() }
 
-  steps = sweep.best_steps(track, @costs, @delay)
+  steps = sweep.best_steps(track, @costs.weights(), @delay)
   var i = 0, j = 0
   for left, step in reverse steps {
     invariant sweep.is_best_walk(steps[..left], cells, i, j)

@@ -21,12 +21,28 @@ internal fn Costs.reach(self) -> Int {
   (@full_saving() - 1) / @shift
 }
 
+// What's saved by pairing two events that are this far apart. It's 0 if they aren't worth pairing.
+internal fn Costs.saving_at(self, gap: i128) -> Int {
+  require gap >= 0
+  claim result == max(2 * @unmatched - @shift * gap, 0)
+
+  Int(@weights().saving_after(@full_saving(), gap))
+}
+
+// What a sweep goes by: a pair saves `full_saving`, less `shift` for each unit of time between its
+// events. Unlike with Costs, the saving can be more than the widest gap.
+pub data Weights { shift: ShiftCost, full_saving: i128 }
+
+internal fn Costs.weights(self) -> Weights {
+  Weights { shift: @shift, full_saving: 2 * i128(@unmatched) }
+}
+
 // What's left of a saving once a shift has been paid for. It's 0 if the shift isn't worth making.
-internal fn Costs.saving_after(self, saving: Int, gap: i128) -> Int {
+internal fn Weights.saving_after(self, saving: i128, gap: i128) -> i128 {
   require saving >= 0, gap >= 0
   claim result == max(saving - @shift * gap, 0)
 
   if @shift == 0 { return saving }
   if gap >= saving { return 0 }  // This keeps the product below from overflowing.
-  Int(max(i128(saving) - i128(Int(gap)) * @shift, 0))
+  max(saving - gap * @shift, 0)
 }

@@ -1,18 +1,18 @@
 // Victor and Purpura's table for one track, which the proofs use as the meaning of "cheapest".
 // Nothing here is ever run.
 
-import ./costs { Costs }
+import ./costs { Costs, Weights }
 import ./tracks { Mark, Track, are_in_order, is_ascending }
 
 // There's a row for each event of one side, and a column for each of the other. Each holds its
 // event's place, which is its time multiplied by the cost of a shift.
 pub spec data Grid { rows: List<Int>, columns: List<Int>, full_saving: Int }
 
-pub spec fn grid_of(track: Track, costs: Costs, delay: Int) -> Grid {
+pub spec fn grid_of(track: Track, weights: Weights, delay: Int) -> Grid {
   Grid {
-    rows: places(track.expected, delay, costs.shift),
-    columns: places(track.observed, 0, costs.shift),
-    full_saving: 2 * costs.unmatched,
+    rows: places(track.expected, delay, weights.shift),
+    columns: places(track.observed, 0, weights.shift),
+    full_saving: weights.full_saving,
   }
 }
 
@@ -52,7 +52,7 @@ pub spec fn Grid.best_of_all(self) -> Int { @best(@rows.size, @columns.size) }
 
 // The most that all the tracks can save at one delay.
 pub spec fn most_saved(tracks: [Track], costs: Costs, delay: Int) -> Int {
-  tracks.sum(track => grid_of(track, costs, delay).best_of_all())
+  tracks.sum(track => grid_of(track, costs.weights(), delay).best_of_all())
 }
 
 // What column j adds to the saving of the first i rows and the columns before it.

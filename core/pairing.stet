@@ -189,7 +189,7 @@ proof fn grid_bounds_links(links: [Link], track: Track, terms: Terms, i: Int, j:
   require every link in links { is_among(track.expected, i, link.expected) }
   require every link in links { is_among(track.observed, j, link.observed) }
   decreases i + j
-  claim terms.saving(links) <= grid_of(track, terms.costs, terms.delay).best(i, j)
+  claim terms.saving(links) <= grid_of(track, terms.costs.weights(), terms.delay).best(i, j)
 
   if not links.is_empty() {
     last = Link { expected: track.expected[i - 1].index, observed: track.observed[j - 1].index }
@@ -286,5 +286,6 @@ proof fn link_saves_its_cell(link: Link, track: Track, terms: Terms, i: Int, j: 
   require track.is_from(terms.expected, terms.observed)
   require 0 <= i < track.expected.size, 0 <= j < track.observed.size
   require link.expected == track.expected[i].index, link.observed == track.observed[j].index
-  claim terms.link_saving(link) == grid_of(track, terms.costs, terms.delay).pair_saving(i, j)
+  claim terms.link_saving(link)
+    == grid_of(track, terms.costs.weights(), terms.delay).pair_saving(i, j)
 }

@@ -208,7 +208,10 @@ fn Trial.at(tracks: [Track], costs: Costs, delay: Int) -> Trial {
   proved require every track in tracks { track.is_sorted() }
   claim result.delay == delay and result.saving == most_saved(tracks, costs, delay)
 
-  Trial { delay, saving: tracks.sum(track => sweep.best_saving(track, costs, delay)) }
+  Trial {
+    delay,
+    saving: tracks.sum(track => Int(sweep.best_saving(track, costs.weights(), delay))),
+  }
 }
 
 fn Trial.beats(self, other: Trial) -> Bool { @merit() > other.merit() }

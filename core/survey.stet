@@ -116,7 +116,7 @@ fn Lane.add_to(self, edit range: Range, low: Int, high: Int, costs: Costs) {
       if @partners.get(start - 1) is some(before) { gap = min(gap, from - before) }
     }
 
-    saving = costs.saving_after(costs.full_saving(), gap)
+    saving = costs.saving_at(gap)
 
     // No delay in the range brings this chooser nearer to a partner than `gap`.
     prove every delay in low..=high { nearest_saving(@partners, chooser + delay, costs) <= saving }
@@ -218,7 +218,7 @@ inline fn Chooser.add_tents(self, edit tents: List<Tent>, start: Int, low: Int, 
     if from > to { continue }
 
     top = delay.clamp(from, to)
-    height = @costs.saving_after(@costs.full_saving(), (top - delay).abs())
+    height = @costs.saving_at((top - delay).abs())
     tent = Tent { from: Int(from), top: Int(top), to: Int(to), height }
     proof tent_covers_its_delays(self, tents, old tents, low, high, at, tent)
     tents.push(tent)

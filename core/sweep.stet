@@ -12,7 +12,7 @@
 
 part proofs/sweep
 
-import ./costs { Costs }
+import ./costs { Weights }
 import ./grid { Grid, grid_of }
 import ./tracks { Mark, Track }
 
@@ -20,7 +20,7 @@ import ./tracks { Mark, Track }
 // one, or one of each as a pair, since crossing two pairs never makes them cheaper.
 pub type Step = missing | extra | pair
 
-type Offer { time: i128, worth: Int }
+type Offer { time: i128, worth: i128 }
 
 // One side's events. If it wins ties, they're passed before the other side's at the same time.
 type Timeline { marks: [Mark], delay: Int, wins_ties: Bool }
@@ -33,38 +33,40 @@ type Side {
 }
 
 // The saving of the cheapest pairing, when `delay` is added to each expected time.
-pub fn best_saving(track: Track, costs: Costs, delay: Int) -> Int {
+pub fn best_saving(track: Track, weights: Weights, delay: Int) -> i128 {
   proved require track.is_sorted()
-  claim result == grid_of(track, costs, delay).best_of_all()
+  claim result == grid_of(track, weights, delay).best_of_all()
 
   var expected = Side { line: Timeline { marks: track.expected, delay, wins_ties: true } }
   var observed = Side { line: Timeline { marks: track.observed, delay: 0, wins_ties: false } }
-  sweep(edit expected, edit observed, costs)
+  sweep(edit expected, edit observed, weights)
 }
 
 // The cheapest pairing itself, with its last step first.
-pub fn best_steps(track: Track, costs: Costs, delay: Int) -> List<Step> {
+pub fn best_steps(track: Track, weights: Weights, delay: Int) -> List<Step> {
   proved require track.is_sorted()
-  claim is_best_walk(result, grid_of(track, costs, delay), 0, 0)
+  claim is_best_walk(result, grid_of(track, weights, delay), 0, 0)
 
   var expected = Side { line: Timeline { marks: track.expected, delay, wins_ties: true } }
   var observed = Side { line: Timeline { marks: track.observed, delay: 0, wins_ties: false } }
   expected.has_gained = List.filled(track.expected.size, false)
   observed.has_gained = List.filled(track.observed.size, false)
-  _ = sweep(edit expected, edit observed, costs)
+  _ = sweep(edit expected, edit observed, weights)
 
   var steps = List<Step>()
   while expected.next + observed.next > 0 {
     // The steps so far can finish a cheapest pairing of the events that are left.
-    invariant expected.can_retreat(observed, costs) and observed.can_retreat(expected, costs)
-    invariant is_best_walk(steps, grid_of(track, costs, delay), expected.next, observed.next)
+    invariant expected.can_retreat(observed, weights) and observed.can_retreat(expected, weights)
+    invariant is_best_walk(steps, grid_of(track, weights, delay), expected.next, observed.next)
     decreases expected.next + observed.next
 
-    proof sides_agree(expected.line, observed.line, costs)
+    proof sides_agree(expected.line, observed.line, weights)
     if expected.went_last(observed) {
-      steps.push(if expected.retreat(edit observed, proof_only(costs)) { :pair } else { :missing })
+      steps.push(
+        if expected.retreat(edit observed, proof_only(weights)) { :pair } else { :missing }
+      )
     } else {
-      steps.push(if observed.retreat(edit expected, proof_only(costs)) { :pair } else { :extra })
+      steps.push(if observed.retreat(edit expected, proof_only(weights)) { :pair } else { :extra })
     }
   }
 
@@ -91,25 +93,25 @@ pub spec fn is_best_walk(steps: [Step], cells: Grid, i: Int, j: Int) -> Bool {
 }
 
 // Passes all the events, and returns the saving.
-inline fn sweep(edit expected: Side, edit observed: Side, costs: Costs) -> Int {
+inline fn sweep(edit expected: Side, edit observed: Side, weights: Weights) -> i128 {
   proved require expected.line.wins_ties, expected.line.faces(observed.line)
   proved require expected.is_at_start(), observed.is_at_start()
   claim expected.is_same_side(old expected) and observed.is_same_side(old observed)
   claim expected.remaining() == 0 and observed.remaining() == 0
-  claim expected.is_in_step(observed, costs) and result == expected.saved(observed, costs)
+  claim expected.is_in_step(observed, weights) and result == expected.saved(observed, weights)
 
-  proof start_is_in_step(expected, observed, costs)
-  var saving = 0
+  proof start_is_in_step(expected, observed, weights)
+  var saving = i128(0)
   while expected.remaining() + observed.remaining() > 0 {
     // The saving is the textbook's, for the events that have been passed.
-    invariant expected.is_in_step(observed, costs) and saving == expected.saved(observed, costs)
+    invariant expected.is_in_step(observed, weights) and saving == expected.saved(observed, weights)
     decreases expected.remaining() + observed.remaining()
 
-    proof sides_agree(expected.line, observed.line, costs)
+    proof sides_agree(expected.line, observed.line, weights)
     saving += if expected.next_time() <= observed.next_time() {
-      expected.advance(edit observed, costs)
+      expected.advance(edit observed, weights)
     } else {
-      observed.advance(edit expected, costs)
+      observed.advance(edit expected, weights)
     }
   }
 
@@ -117,30 +119,30 @@ inline fn sweep(edit expected: Side, edit observed: Side, costs: Costs) -> Int {
 }
 
 // Passes one or more of this side's events, and returns what they add to the saving.
-inline fn Side.advance(edit self, edit other: Side, costs: Costs) -> Int {
-  proved require @is_in_step(other, costs), @goes_next(other)
-  claim @is_in_step(other, costs) and @next > old @next
-  claim result == @saved(other, costs) - (old self).saved(old other, costs)
+inline fn Side.advance(edit self, edit other: Side, weights: Weights) -> i128 {
+  proved require @is_in_step(other, weights), @goes_next(other)
+  claim @is_in_step(other, weights) and @next > old @next
+  claim result == @saved(other, weights) - (old self).saved(old other, weights)
   claim @is_same_side(old self) and other.is_same_side(old other) and other.next == old other.next
 
-  if other.offers.is_empty() { @skip_surplus(other, proof_only(costs)) }
+  if other.offers.is_empty() { @skip_surplus(other, proof_only(weights)) }
   if @remaining() == 0 { return 0 }
-  @pass_event(edit other, costs)
+  @pass_event(edit other, weights)
 }
 
 // Lets this side's next event take an offer and leave its own, and returns what it gains.
-inline fn Side.pass_event(edit self, edit other: Side, costs: Costs) -> Int {
-  proved require @is_in_step(other, costs), @goes_next(other)
-  claim @is_in_step(other, costs) and @next > old @next
-  claim result == @saved(other, costs) - (old self).saved(old other, costs)
+inline fn Side.pass_event(edit self, edit other: Side, weights: Weights) -> i128 {
+  proved require @is_in_step(other, weights), @goes_next(other)
+  claim @is_in_step(other, weights) and @next > old @next
+  claim result == @saved(other, weights) - (old self).saved(old other, weights)
   claim @is_same_side(old self) and other.is_same_side(old other) and other.next == old other.next
 
-  proof sides_agree(@line, other.line, costs)
-  proof taking_an_offer(other.line, @line, costs, other.offers, other.next, @next)
+  proof sides_agree(@line, other.line, weights)
+  proof taking_an_offer(other.line, @line, weights, other.offers, other.next, @next)
   time = @next_time()
-  var gain = 0
+  var gain = i128(0)
   if other.offers.pop() is some(best) {
-    gain = costs.saving_after(best.worth, time - best.time)
+    gain = weights.saving_after(best.worth, time - best.time)
     if gain == 0 {
       other.offers.clear()  // The older offers are worth no more than that one was.
     } else if not @has_gained.is_empty() {
@@ -148,8 +150,8 @@ inline fn Side.pass_event(edit self, edit other: Side, costs: Costs) -> Int {
     }
   }
 
-  offer = Offer { time, worth: costs.full_saving() - gain }
-  proof leaving_an_offer(@line, other.line, costs, @offers, @next, other.next, offer)
+  offer = Offer { time, worth: weights.full_saving - gain }
+  proof leaving_an_offer(@line, other.line, weights, @offers, @next, other.next, offer)
   @offers.push(offer)
   @next += 1
   gain
@@ -157,9 +159,9 @@ inline fn Side.pass_event(edit self, edit other: Side, costs: Costs) -> Int {
 
 // If the other side has k events left, they can only pair with the last k that come before them, or
 // with later ones. Skipping the rest lets a short pattern be tried quickly in a long recording.
-inline fn Side.skip_surplus(edit self, other: Side, costs: ProofOnly<Costs>) {
-  proved require @is_in_step(other, costs), @goes_next(other), other.offers.is_empty()
-  claim @is_in_step(other, costs) and @saved(other, costs) == (old self).saved(other, costs)
+inline fn Side.skip_surplus(edit self, other: Side, weights: ProofOnly<Weights>) {
+  proved require @is_in_step(other, weights), @goes_next(other), other.offers.is_empty()
+  claim @is_in_step(other, weights) and @saved(other, weights) == (old self).saved(other, weights)
   claim @is_same_side(old self) and @next >= old @next
   claim @remaining() == 0 or @goes_next(other)
 
@@ -172,23 +174,23 @@ inline fn Side.skip_surplus(edit self, other: Side, costs: ProofOnly<Costs>) {
 
   // The offers that were skipped would have lain too deep to be taken.
   prove @line.precedes(@next - 1 + wanted, other.line, other.next)
-  proof skipping(@line, other.line, costs, old @next, @next, other.next)
+  proof skipping(@line, other.line, weights, old @next, @next, other.next)
 }
 
 // Steps back over this side's event, which was the last to be passed. If that's paired, it steps
 // back over the other side's too, and returns true.
-fn Side.retreat(edit self, edit other: Side, costs: ProofOnly<Costs>) -> Bool {
-  spec cells = (old @line).grid(old other.line, costs)
-  proved require @can_retreat(other, costs), other.can_retreat(self, costs)
+fn Side.retreat(edit self, edit other: Side, weights: ProofOnly<Weights>) -> Bool {
+  spec cells = (old @line).grid(old other.line, weights)
+  proved require @can_retreat(other, weights), other.can_retreat(self, weights)
   proved require @next > 0, other.line.precedes(other.next - 1, @line, @next - 1)
-  claim @can_retreat(other, costs) and other.can_retreat(self, costs)
+  claim @can_retreat(other, weights) and other.can_retreat(self, weights)
   claim @is_same_side(old self) and other.is_same_side(old other)
   claim @next == old @next - 1 and other.next == old other.next - Int(result)
   claim if result { cells.pair_saving(@next, other.next) > 0 }
-  claim (old self).saved(old other, costs) - @saved(other, costs)
+  claim (old self).saved(old other, weights) - @saved(other, weights)
     == if result { cells.pair_saving(@next, other.next) } else { 0 }
 
-  proof stepping_back(@line, other.line, costs, @next - 1, other.next)
+  proof stepping_back(@line, other.line, weights, @next - 1, other.next)
   @next -= 1
 
   // If a later event's partner comes before this one, this one is paired too, or it would have been

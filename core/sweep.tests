@@ -1,4 +1,5 @@
 import random
+import ./costs { Costs }
 import ./model { cheapest_of_all, scatter, some_costs, taps, taps_of_bits, textbook }
 import ./tracks { Event, split }
 
@@ -13,7 +14,7 @@ fn paired_times(marks: [Mark], steps: [Step], passing_other: Step) -> List<Int> 
 fn swept_distance(expected: [Event], observed: [Event], costs: Costs, delay: Int) -> Int {
   var distance = (expected.size + observed.size) * costs.unmatched
   for track in split(expected, observed) {
-    steps = best_steps(track, costs, delay)
+    steps = best_steps(track, costs.weights(), delay)
     due = paired_times(track.expected, steps, :extra)
     seen = paired_times(track.observed, steps, :missing)
     expect due.size == seen.size
@@ -23,7 +24,7 @@ fn swept_distance(expected: [Event], observed: [Event], costs: Costs, delay: Int
       k => 2 * costs.unmatched - (seen[k] - due[k] - delay).abs() * costs.shift,
     )
     expect savings.all(saving => saving > 0)
-    expect savings.sum() == best_saving(track, costs, delay)
+    expect savings.sum() == best_saving(track, costs.weights(), delay)
     distance -= savings.sum()
   }
 
@@ -36,7 +37,7 @@ test "the nearest two events are parted if that lets all four pair" {
 
 test "a nearer event takes the place of an earlier one" {
   track = split(taps([0, 10]), taps([8]))[0]
-  expect best_steps(track, Costs { shift: 1, unmatched: 9 }, 0) == [:pair, :missing]
+  expect best_steps(track, Weights { shift: 1, full_saving: 18 }, 0) == [:pair, :missing]
 }
 
 test "every two rhythms of seven steps get the textbook's distance" {

@@ -65,9 +65,9 @@ proof fn lanes_bound_tracks(
 
 // The track's table, turned so that its rows are the lane's choosers.
 spec fn chooser_grid(track: Track, costs: Costs, delay: Int) -> Grid {
-  claim result.best_of_all() == grid_of(track, costs, delay).best_of_all()
+  claim result.best_of_all() == grid_of(track, costs.weights(), delay).best_of_all()
 
-  cells = grid_of(track, costs, delay)
+  cells = grid_of(track, costs.weights(), delay)
   proof flipping_keeps_best(cells, cells.rows.size, cells.columns.size)
   if track.expected.size <= track.observed.size { cells } else { cells.flipped() }
 }
@@ -102,10 +102,10 @@ proof fn lane_bounds_track(
 ) {
   require lane.is_of(track), max(delay - other, other - delay) * costs.shift <= per_pair
 
-  spec saved = grid_of(track, costs, delay).best_of_all()
+  spec saved = grid_of(track, costs.weights(), delay).best_of_all()
   claim saved <= lane.ceiling(lane.choosers.size, costs, delay)
   claim saved
-    <= grid_of(track, costs, other).best_of_all()
+    <= grid_of(track, costs.weights(), other).best_of_all()
       + per_pair * lane.most_pairs(lane.choosers.size, costs, delay)
 
   cells = chooser_grid(track, costs, delay)

@@ -82,7 +82,7 @@ proof fn two_delays_tie(tracks: [Track], costs: Costs, one: Int, other: Int) {
   if tracks.last() is some(last) {
     two_delays_tie(tracks[..tracks.size - 1], costs, one, other)
     if costs.shift == 0 {
-      prove grid_of(last, costs, one).rows == grid_of(last, costs, other).rows
+      prove grid_of(last, costs.weights(), one).rows == grid_of(last, costs.weights(), other).rows
     }
   }
 }
