@@ -13,9 +13,10 @@ None.
 7. A full ranking has each stored sequence once, compared with my costs and delay, and never puts a farther one before a nearer one.
 8. My call is only refused for the fault that its `Problem` names.
 9. The nearest few are exactly the start of the full ranking, ties included.
+10. With free shifts, no other cheapest pairing at that delay has a smaller total of offsets, and `:offset_too_large` is only for an offset of the one that's taken.
 
 ## Other rules
-- If several pairings cost the same, the same input always gets the same one, but which one isn't promised. With free shifts, it needn't pair the nearest events, so a call can fail with `:offset_too_large` although another pairing's offsets would fit.
+- If several pairings cost the same, the same input always gets the same one, but which one isn't promised. With free shifts, it's one of those that rule 10 allows.
 - Pairs with one label never cross: the earlier expected event gets the earlier observed one.
 - Labels are compared byte for byte, and may be empty.
 - If one stored sequence can't be compared, the whole ranking fails, even if I ask for the nearest 0.

@@ -121,6 +121,13 @@ pub fn compare(
         result.total_offset() <= total_offset_of(rival, expected, observed, result.delay)
       }
     }
+  } by {
+    prove result.distance == (result.missing.size + result.extra.size) * costs.unmatched
+    prove every rival: List<Link> {
+      if cost_of(rival, expected, observed, costs, result.delay) == result.distance {
+        rival.size == result.pairs.size
+      }
+    }
   }
 
   // The delay is one that the caller allowed.
@@ -157,6 +164,7 @@ pub fn compare(
   }
 
   proof pairing.tables_bound_every_pairing(by_label, expected, observed, costs)
+  proof pairing.tables_bound_every_total_offset(by_label, expected, observed, amount)
   comparisons.itemize(by_label, costs, amount, proof_only(expected), proof_only(observed))
 }
 

@@ -1,10 +1,10 @@
 // Itemizes the cheapest pairing at one delay.
 
-part report
+part report, proofs/nearness
 
-import ./costs { Costs }
+import ./costs { Costs, nearness }
 import ./drift { Drift, Point, fit }
-import ./grid { grid_of, most_saved }
+import ./grid { grid_of, most_saved, most_saved_by }
 import ./problem { Problem }
 import ./sweep
 import ./tracks { Event, Mark, Track, are_tracks_of, event_count, is_at, mentions }
@@ -82,6 +82,10 @@ pub fn itemize(
       == (expected.size + observed.size) * costs.unmatched - most_saved(tracks, costs, delay)
   }
 
+  claim if succeeds and costs.shift == 0 {
+    result.saving_by_nearness() == most_saved_by(tracks, nearness, delay)
+  }
+
   var comparison = Comparison { costs, delay, distance: 0, pairs: [], missing: [], extra: [] }
   for at, track in tracks {
     invariant comparison.costs == costs and comparison.delay == delay
@@ -96,6 +100,9 @@ pub fn itemize(
 
     invariant comparison.event_count() == event_count(tracks[..at])
     invariant comparison.saving() == most_saved(tracks[..at], costs, delay)
+    invariant if costs.shift == 0 {
+      comparison.saving_by_nearness() == most_saved_by(tracks[..at], nearness, delay)
+    }
 
     comparison.add_track(track, expected, observed)
   }
@@ -142,7 +149,13 @@ fn Comparison.add_track(
 
   claim if succeeds { @saving() == (old self).saving() + cells.best_of_all() }
 
-  steps = sweep.best_steps(track, @costs.weights(), @delay)
+  spec near = grid_of(track, nearness, old @delay)
+  claim if succeeds and @costs.shift == 0 {
+    @saving_by_nearness() == (old self).saving_by_nearness() + near.best_of_all()
+  }
+
+  steps = sweep.best_steps(track, @costs.pairing_weights(), @delay)
+  proof nearest_walk_is_cheapest(steps, track, @costs, @delay)
   var i = 0, j = 0
   for left, step in reverse steps {
     invariant sweep.is_best_walk(steps[..left], cells, i, j)
@@ -155,6 +168,11 @@ fn Comparison.add_track(
 
     invariant every k: Int {
       @observed_mentions(k) == (old self).observed_mentions(k) + mentions(track.observed[..j], k)
+    }
+
+    invariant if @costs.shift == 0 {
+      sweep.is_best_walk(steps[..left], near, i, j)
+        and @saving_by_nearness() == (old self).saving_by_nearness() + near.best(i, j)
     }
 
     match step {
@@ -209,6 +227,10 @@ pub spec fn Comparison.total_offset(self) -> Int {
 // How much less the pairs cost than leaving their events unmatched would.
 spec fn Comparison.saving(self) -> Int {
   2 * @costs.unmatched * @pairs.size - @pairs.sum(pair => pair.cost)
+}
+
+spec fn Comparison.saving_by_nearness(self) -> Int {
+  nearness.full_saving * @pairs.size - @total_offset()
 }
 
 // How many times the comparison lists the expected event at this position.

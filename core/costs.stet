@@ -37,6 +37,16 @@ internal fn Costs.weights(self) -> Weights {
   Weights { shift: @shift, full_saving: 2 * i128(@unmatched) }
 }
 
+// One more pair always outweighs the shifts that it takes, since all times, delayed or not, are
+// nearer to each other than this saving. So these weights choose, of the pairings with the most
+// pairs, one whose offsets have the least total.
+internal const nearness = Weights { shift: 1, full_saving: 1 << 66 }
+
+// What to choose a pairing by. With free shifts, all those with the most pairs cost the same.
+internal fn Costs.pairing_weights(self) -> Weights {
+  if @shift == 0 { nearness } else { @weights() }
+}
+
 // What's left of a saving once a shift has been paid for. It's 0 if the shift isn't worth making.
 internal fn Weights.saving_after(self, saving: i128, gap: i128) -> i128 {
   require saving >= 0, gap >= 0

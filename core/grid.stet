@@ -52,7 +52,11 @@ pub spec fn Grid.best_of_all(self) -> Int { @best(@rows.size, @columns.size) }
 
 // The most that all the tracks can save at one delay.
 pub spec fn most_saved(tracks: [Track], costs: Costs, delay: Int) -> Int {
-  tracks.sum(track => grid_of(track, costs.weights(), delay).best_of_all())
+  most_saved_by(tracks, costs.weights(), delay)
+}
+
+pub spec fn most_saved_by(tracks: [Track], weights: Weights, delay: Int) -> Int {
+  tracks.sum(track => grid_of(track, weights, delay).best_of_all())
 }
 
 // What column j adds to the saving of the first i rows and the columns before it.

@@ -1,8 +1,8 @@
 // Says what any way of pairing two sequences costs, in the caller's own terms, and shows that none
 // saves more than the tracks' tables do. Nothing here is ever run.
 
-import ./costs { Costs }
-import ./grid { grid_of, most_saved }
+import ./costs { Costs, Weights, nearness }
+import ./grid { grid_of, most_saved, most_saved_by }
 import ./tracks {
   Event, Mark, Track, are_tracks_of, expected_marks, have_distinct_labels, mentions, observed_marks,
 }
@@ -89,7 +89,25 @@ pub proof fn tables_bound_every_pairing(
       }
     }
   } by {
-    no_pairing_saves_more(links, tracks, expected, observed, costs, delay)
+    no_pairing_saves_more(links, tracks, expected, observed, costs.weights(), delay)
+  }
+}
+
+pub proof fn tables_bound_every_total_offset(
+  tracks: [Track],
+  expected: [Event],
+  observed: [Event],
+  delay: Int,
+) {
+  require are_tracks_of(tracks, expected, observed), have_distinct_labels(tracks)
+  require every track in tracks { track.is_sorted() }
+  claim every links: List<Link> {
+    if is_pairing(links, expected, observed) {
+      total_offset_of(links, expected, observed, delay)
+        >= nearness.full_saving * links.size - most_saved_by(tracks, nearness, delay)
+    }
+  } by {
+    no_pairing_saves_more(links, tracks, expected, observed, nearness, delay)
   }
 }
 
@@ -98,14 +116,15 @@ proof fn no_pairing_saves_more(
   tracks: [Track],
   expected: [Event],
   observed: [Event],
-  costs: Costs,
+  weights: Weights,
   delay: Int,
 ) {
   require are_tracks_of(tracks, expected, observed), have_distinct_labels(tracks)
   require every track in tracks { track.is_sorted() }
   require is_pairing(links, expected, observed)
-  claim cost_of(links, expected, observed, costs, delay)
-    >= (expected.size + observed.size) * costs.unmatched - most_saved(tracks, costs, delay)
+
+  spec terms = Terms { expected, observed, weights, delay }
+  claim terms.saving(links) <= most_saved_by(tracks, weights, delay)
 
   prove every link in links {
     any track in tracks { holds(track, link) }
@@ -113,19 +132,19 @@ proof fn no_pairing_saves_more(
     some_track_holds(link, tracks, expected, observed)
   }
 
-  tracks_bound_links(links, tracks, Terms { expected, observed, costs, delay })
+  tracks_bound_links(links, tracks, terms)
 }
 
 // All that a link's saving depends on.
-spec data Terms { expected: List<Event>, observed: List<Event>, costs: Costs, delay: Int }
+spec data Terms { expected: List<Event>, observed: List<Event>, weights: Weights, delay: Int }
 
 spec fn Terms.saving(self, links: [Link]) -> Int {
-  2 * @costs.unmatched * links.size
-    - links.sum(link => link.shift_cost(@expected, @observed, @costs, @delay))
+  @weights.full_saving * links.size
+    - links.sum(link => link.gap(@expected, @observed, @delay) * @weights.shift)
 }
 
 spec fn Terms.link_saving(self, link: Link) -> Int {
-  2 * @costs.unmatched - link.shift_cost(@expected, @observed, @costs, @delay)
+  @weights.full_saving - link.gap(@expected, @observed, @delay) * @weights.shift
 }
 
 // Whether one of the first few marks stands for the event at this position.
@@ -160,7 +179,7 @@ proof fn tracks_bound_links(links: [Link], tracks: [Track], terms: Terms) {
     }
 
   decreases tracks.size
-  claim terms.saving(links) <= most_saved(tracks, terms.costs, terms.delay)
+  claim terms.saving(links) <= most_saved_by(tracks, terms.weights, terms.delay)
 
   if tracks.last() is some(last) {
     inside = links.filter(link => holds(last, link))
@@ -189,7 +208,7 @@ proof fn grid_bounds_links(links: [Link], track: Track, terms: Terms, i: Int, j:
   require every link in links { is_among(track.expected, i, link.expected) }
   require every link in links { is_among(track.observed, j, link.observed) }
   decreases i + j
-  claim terms.saving(links) <= grid_of(track, terms.costs.weights(), terms.delay).best(i, j)
+  claim terms.saving(links) <= grid_of(track, terms.weights, terms.delay).best(i, j)
 
   if not links.is_empty() {
     last = Link { expected: track.expected[i - 1].index, observed: track.observed[j - 1].index }
@@ -286,6 +305,5 @@ proof fn link_saves_its_cell(link: Link, track: Track, terms: Terms, i: Int, j: 
   require track.is_from(terms.expected, terms.observed)
   require 0 <= i < track.expected.size, 0 <= j < track.observed.size
   require link.expected == track.expected[i].index, link.observed == track.observed[j].index
-  claim terms.link_saving(link)
-    == grid_of(track, terms.costs.weights(), terms.delay).pair_saving(i, j)
+  claim terms.link_saving(link) == grid_of(track, terms.weights, terms.delay).pair_saving(i, j)
 }
