@@ -58,6 +58,11 @@ fn main() {
     () => compare(pattern, long, costs, :best).delay == 350_000_000,
   )
 
+  sparse = long.filter(event => event.time % 3 == 0)
+  check("a third of a million events among them all, with free shifts", () => {
+    compare(sparse, long, Costs { ..costs, shift: 0 }).on_time().size == sparse.size
+  })
+
   chord = List.filled(200_000, Event { label: "tap", time: 0 })
   check(
     "200000 events at one time",

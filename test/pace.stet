@@ -1,5 +1,5 @@
-// Checks that a search takes about as long on awkward sequences as on plain ones of their size.
-import cadence { Costs, Event, compare }
+// Checks that a comparison takes about as long on awkward sequences as on plain ones of their size.
+import cadence { Costs, Delay, Event, compare }
 import random
 
 const costs = Costs { shift: 1, unmatched: 50 }
@@ -7,21 +7,33 @@ const costs = Costs { shift: 1, unmatched: 50 }
 // This leaves room for a busy machine. Work that grows too fast is well past it at these sizes.
 const most_slowdown = 6
 
-fn search_time(expected: [Event], observed: [Event]) -> Duration {
+fn time_of(
+  expected: [Event],
+  observed: [Event],
+  prices: Costs = costs,
+  delay: Delay = :best,
+) -> Duration {
   start = Clock.monotonic()
-  _ = compare(expected, observed, costs, :best)
+  _ = compare(expected, observed, prices, delay)
   Clock.monotonic() - start
 }
 
 // A busy machine can slow any one run, so it takes three slow ones to fail.
-fn check_pace(name: Str, expected: [Event], observed: [Event], plain: Duration) {
+fn check_pace(
+  name: Str,
+  expected: [Event],
+  observed: [Event],
+  plain: Duration,
+  prices: Costs = costs,
+  delay: Delay = :best,
+) {
   for _ in 0..3 {
-    taken = search_time(expected, observed)
+    taken = time_of(expected, observed, prices, delay)
     Console.print("{name}: {taken}, against {plain}")
     if taken <= plain * most_slowdown { return }
   }
 
-  panic("the search is slow for {name}")
+  panic("the comparison is slow for {name}")
 }
 
 fn scatter(edit rng: random.Rng, size: Int, span: Int) -> List<Event> {
@@ -33,7 +45,7 @@ fn check_other_labels() {
   pattern = scatter(edit rng, 50, 50_000)
   recording = scatter(edit rng, 100_000, 100_000_000)
   jobs = List.filled_by(100_000, k => Event { label: "job {k}", time: 1000 * k })
-  plain = search_time(pattern, recording)
+  plain = time_of(pattern, recording)
   check_pace("labels that are only observed", pattern, recording + jobs, plain)
   check_pace("labels that are only expected", recording + jobs, pattern, plain)
 }
@@ -49,7 +61,7 @@ fn bursts(edit rng: random.Rng, count: Int, size: Int, width: Int) -> List<Event
 
 fn check_bursts() {
   var rng = random.new(2)
-  plain = search_time(bursts(edit rng, 2000, 1, 1), bursts(edit rng, 2000, 1, 1))
+  plain = time_of(bursts(edit rng, 2000, 1, 1), bursts(edit rng, 2000, 1, 1))
   check_pace(
     "bursts of five",
     bursts(edit rng, 400, 5, 10_000),
@@ -68,7 +80,21 @@ fn check_bursts() {
   }
 }
 
+// With free shifts no event is out of reach, so any of the million could be a partner.
+fn check_free_shifts() {
+  var rng = random.new(3)
+  free = Costs { ..costs, shift: 0 }
+  million = scatter(edit rng, 1_000_000, 1 << 30)
+  for (size, span) in [(1_000_000, 1 << 30), (500_000, 1 << 30), (100_000, 10), (50, 1 << 40)] {
+    other = scatter(edit rng, size, span)
+    plain = time_of(other, million, costs, :fixed(7))
+    check_pace("free shifts, {size} expected", other, million, plain, free, :fixed(7))
+    check_pace("free shifts, {size} observed", million, other, plain, free, :fixed(7))
+  }
+}
+
 fn main() {
   check_other_labels()
   check_bursts()
+  check_free_shifts()
 }
