@@ -174,3 +174,21 @@ test "offsets can be as large as times" {
     jitter: 0.0,
   }
 }
+
+fn drift_against(beat: [Int], played: [Int]) -> Drift {
+  compare(taps(beat), taps(played), Costs { shift: 1, unmatched: 50 }).drift()
+    else panic("there are enough pairs")
+}
+
+test "three taps near a line are steady, and on one are a trend" {
+  beat = [0, 500, 1000]
+  drift = drift_against(beat, [0, 512, 1020])  // 8.7 standard errors
+  expect drift.trend == :steady and drift.total == 20.0
+  expect drift_against(beat, [0, 510, 1020]).trend == :falling_behind
+}
+
+test "four taps are a trend at 11.3 standard errors, and steady at 7.4" {
+  beat = [0, 500, 1000, 1500]
+  expect drift_against(beat, [0, 488, 982, 1470]).trend == :running_ahead
+  expect drift_against(beat, [0, 487, 983, 1470]).trend == :steady
+}
