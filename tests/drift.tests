@@ -11,6 +11,11 @@ fn drift_of(offsets: [Int], start: Int = 0) -> Drift {
   compare(taps(beat), taps(played), costs).drift() else panic("there are enough pairs")
 }
 
+// A normal error, with a standard deviation of 15.
+fn jitter(edit rng: random.Rng) -> Int {
+  (15.0 * rng.normal()).round().to_int() else panic("a normal draw is small")
+}
+
 fn is_near(a: F64, b: F64) -> Bool { (a - b).abs() < 1e-9 }
 
 test "a slow clock falls behind, however large its timestamps are" {
@@ -46,6 +51,13 @@ test "random jitter is seldom called drift" {
   var rng = random.new(1)
   drifts = List.filled_by(500, _ => drift_of(List.filled_by(32, _ => rng.below(61) - 30)))
   expect drifts.count(drift => drift.trend != :steady) <= 10
+}
+
+test "a steady player is told that they drift in about 1% of tries, however short the rhythm" {
+  size = each(3..=16)
+  var rng = random.new(size)
+  drifts = List.filled_by(2000, _ => drift_of(List.filled_by(size, _ => jitter(edit rng))))
+  expect 5 <= drifts.count(drift => drift.trend != :steady) <= 40
 }
 
 test "there's no line through too few pairs, or through a chord" {
