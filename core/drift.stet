@@ -2,9 +2,24 @@
 
 import big { Integer }
 
-// A drift is only called one if it's this many standard errors, so that jitter seldom passes for
-// it, unless there are only a few pairs.
-const standard_errors = 3
+// A drift is only called one if it's over this many hundredths of a standard error, so that jitter
+// passes for it about 1% of the time. Up to 15 pairs, they're Student's t.
+table trend_threshold(pairs: Int) -> Int {
+  3    => 6366
+  4    => 992
+  5    => 584
+  6    => 460
+  7    => 403
+  8    => 371
+  9    => 350
+  10   => 336
+  11   => 325
+  12   => 317
+  13   => 311
+  14   => 305
+  15   => 301
+  else => 300
+}
 
 // Whether the observed events get later and later, or earlier and earlier.
 pub type Trend = steady | falling_behind | running_ahead
@@ -50,8 +65,9 @@ pub fn fit(points: [Point]) -> Drift? {
 
   // A change of one unit can come from rounding times to whole numbers.
   is_over_a_unit = whole_rise.abs().compare(spread) > 0
+  threshold = trend_threshold(points.size)
   stands_out =
-    rise.pow(2).mul_int(points.size - 2).compare(misfit.mul_int(standard_errors.pow(2))) > 0
+    rise.mul_int(100).pow(2).mul_int(points.size - 2).compare(misfit.mul_int(threshold.pow(2))) > 0
   direction: Trend = if rise.negative { :running_ahead } else { :falling_behind }
   Drift {
     trend: if is_over_a_unit and stands_out { direction } else { :steady },

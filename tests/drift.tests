@@ -37,10 +37,10 @@ test "being late by the same amount each time isn't drift" {
     == Drift { trend: :steady, rate: 0.0, total: 0.0, mean_offset: 7.0, jitter: 0.0 }
 }
 
-test "a trend takes three standard errors" {
+test "with four pairs, a trend takes 9.92 standard errors" {
   // This jitter makes a standard error of 6.3 for each beat.
-  expect drift_of([10, 8, 26, 64]).trend == :steady          // 18 for each beat
-  expect drift_of([10, 9, 28, 67]).trend == :falling_behind  // 19 for each beat
+  expect drift_of([10, 52, 114, 196]).trend == :steady          // 62 for each beat
+  expect drift_of([10, 53, 116, 199]).trend == :falling_behind  // 63 for each beat
 }
 
 test "a change of less than a unit is steady, however sure it is" {
@@ -95,6 +95,12 @@ fn covariation(xs: [Int], ys: [Int]) -> i128 {
   sum
 }
 
+// How many hundredths of a standard error a trend has to be over.
+fn hundredths_needed(pairs: Int) -> Int {
+  if pairs >= 16 { return 300 }
+  [6366, 992, 584, 460, 403, 371, 350, 336, 325, 317, 311, 305, 301][pairs - 3]
+}
+
 // Least squares in whole numbers. Only the last division of each figure is rounded.
 fn exact_drift(times: [Int], offsets: [Int]) -> Drift? {
   spread = covariation(times, times)
@@ -103,7 +109,8 @@ fn exact_drift(times: [Int], offsets: [Int]) -> Drift? {
   rise = covariation(times, offsets)
   misfit = covariation(offsets, offsets) * spread - rise * rise
   span = (try times.max()) - (try times.min())
-  is_trend = rise.abs() * span > spread and rise * rise * (times.size - 2) > 9 * misfit
+  is_trend = rise.abs() * span > spread
+    and 10_000 * rise * rise * (times.size - 2) > hundredths_needed(times.size).pow(2) * misfit
   Drift {
     trend: if not is_trend { :steady } else if rise > 0 { :falling_behind } else { :running_ahead },
     rate: F64(rise) / F64(spread),
@@ -168,11 +175,24 @@ test "a line that moves by a hair over one unit is a trend, and by a hair under 
   )?.trend == :steady
 }
 
-test "a rate of exactly three standard errors is steady" {
-  // The means are 15 apart, and the standard error of that is 5.
+test "with four pairs, a rate of exactly 9.92 standard errors is steady" {
+  // The means are 248 apart, and the standard error of that is 25.
   gap = each(1..50)
-  expect drift_through([0, 0, gap, gap], [-3, 3, 11, 19])?.trend == :steady
-  expect drift_through([0, 0, gap, gap], [-3, 3, 12, 20])?.trend == :falling_behind
+  expect drift_through([0, 0, gap, gap], [-15, 15, 228, 268])?.trend == :steady
+  expect drift_through([0, 0, gap, gap], [-15, 15, 229, 269])?.trend == :falling_behind
+}
+
+test "each number of pairs is steady up to its edge, and a trend just past it" {
+  size = each(3..=25)
+  (sign, trend) = each((1, Trend.falling_behind), (-1, Trend.running_ahead))
+
+  // The rate's standard error is 100,000 over the root of the size, so a square size gets exactly
+  // to its edge.
+  times = [-1, 1] + List.filled(size - 2, 0)
+  middle = List.filled(size - 2, 100_000)
+  edge = sign * ((1000 * hundredths_needed(size)).pow(2) / size).isqrt()
+  expect drift_through(times, [-edge, edge] + middle)?.trend == :steady
+  expect drift_through(times, [-edge - sign, edge + sign] + middle)?.trend == trend
 }
 
 test "offsets can be as large as times" {
