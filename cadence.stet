@@ -215,9 +215,17 @@ pub fn rank(
     }
   }
 
-  // A refusal names a fault that one of the comparisons has.
+  // A refusal names a fault that the delay or one of the comparisons has.
   claim if fails Problem(refusal) {
-    any sequence in stored { is_caused(refusal, sequence.events, observed, costs, delay) }
+    (refusal == :empty_delay_range and delay.is_empty())
+      or any sequence in stored { is_caused(refusal, sequence.events, observed, costs, delay) }
+  }
+
+  // An empty range is always refused, even if there's no comparison to refuse it.
+  claim if delay.is_empty() { fails }
+
+  if stored.is_empty() and delay is :best_between(low, high) and low > high {
+    fail Problem.empty_delay_range
   }
 
   var ranking = List<Ranked>()

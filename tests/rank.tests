@@ -1,4 +1,4 @@
-import cadence { Costs, Sequence, compare, rank }
+import cadence { Costs, Delay, Sequence, compare, rank }
 import random
 import ../core/model { scatter, some_costs, taps }
 
@@ -20,6 +20,13 @@ test "each stored sequence gets its own delay" {
 }
 
 test "nothing stored gives an empty ranking" { expect rank([], taps([1]), costs).is_empty() }
+
+test "with nothing stored, an empty range is refused, and no other delay is" {
+  expect rank([], taps([0]), costs, :best_between(5, each(1, 4))) fails :empty_delay_range
+
+  delay = each(Delay.best_between(1, 5), Delay.best_between(5, 5), Delay.best, Delay.fixed(-3))
+  expect rank([], taps([0]), costs, delay).is_empty()
+}
 
 test "a sequence that can't be compared fails the ranking, and isn't just left out" {
   stored = [Sequence { name: "short", events: [] }, Sequence { name: "long", events: taps([1, 2]) }]
