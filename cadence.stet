@@ -174,20 +174,36 @@ pub data Sequence { name: Text, events: List<Event> }
 // How a stored sequence compares. `index` is its position among those that were given.
 pub data Ranked { index: Size, name: Text, comparison: Comparison }
 
+// How many entries of a ranking to keep.
+pub type Count = Int where it >= 0
+
 // Compares each stored sequence, as the expected events, with the observed ones, and lists them
 // from nearest to farthest. Ties keep their stored order. A search finds each sequence its own
-// delay.
+// delay. Only the first `nearest` entries are kept, so that memory needn't grow with the number
+// stored. Left out, that's all of them.
 pub fn rank(
   stored: [Sequence],
   observed: [Event],
   costs: Costs,
   delay: Delay = :fixed(0),
+  nearest: Count = Int.max_value(),
 ) -> List<Ranked> fails Problem {
-  // Each stored sequence is there once, with its own name and a full account of its own events.
-  claim if succeeds {
+  claim if succeeds { result.size == min(nearest, stored.size) }
+
+  // If there's room for them all, each stored sequence is there once.
+  claim if succeeds and nearest >= stored.size {
     every i in 0..stored.size { result.count(entry => entry.index == i) == 1 }
   }
 
+  // Every stored sequence can be compared, and is only left out if `nearest` others come before it.
+  claim if succeeds {
+    every i in 0..stored.size {
+      compare(stored[i].events, observed, costs, delay) returns found
+        and keeps_or_beats(result, nearest, i, found.distance)
+    }
+  }
+
+  // Each entry has its own name and a full account of its own events.
   claim if succeeds {
     every entry in result { entry.is_from(stored, observed, costs) }
   }
@@ -230,12 +246,77 @@ pub fn rank(
 
   var ranking = List<Ranked>()
   for index, sequence in stored {
+    // The comparisons that are held grow with the count, and not with the number stored.
+    invariant min(nearest, index) <= ranking.size <= min(2 * nearest, index)
+    invariant index == 0 or not delay.is_empty()
+    invariant are_ties_in_order(ranking)
+    invariant every entry in ranking {
+      entry.index < index and entry.is_from(stored, observed, costs)
+    }
+
+    invariant every entry in ranking {
+      compare(stored[entry.index].events, observed, costs, delay) returns found
+        and entry.comparison == found
+    }
+
+    invariant if nearest >= index {
+      every i in 0..index { ranking.count(entry => entry.index == i) == 1 }
+    }
+
+    invariant every i in 0..index {
+      compare(stored[i].events, observed, costs, delay) returns found
+        and keeps_or_beats(ranking, nearest, i, found.distance)
+    }
+
     comparison = compare(sequence.events, observed, costs, delay)
     ranking.push(Ranked { index, name: sequence.name, comparison })
+
+    // Waiting for twice the count spreads the cost of a sort over many entries.
+    if ranking.size / 2 >= nearest { keep_nearest(edit ranking, nearest) }
+  }
+
+  keep_nearest(edit ranking, nearest)
+  ranking
+}
+
+fn keep_nearest(edit ranking: List<Ranked>, nearest: Count) {
+  proved require are_ties_in_order(ranking)
+  claim ranking.size == min(nearest, (old ranking).size)
+  claim every entry in ranking { (old ranking).has(entry) }
+  claim if nearest >= (old ranking).size { is_permutation(ranking, old ranking) }
+  claim are_ties_in_order(ranking)
+  claim ranking.sorted((a, b) => a.comparison.distance < b.comparison.distance)
+  claim every index: Int {
+    every distance: Int {
+      if keeps_or_beats(old ranking, nearest, index, distance) {
+        keeps_or_beats(ranking, nearest, index, distance)
+      }
+    }
   }
 
   ranking.sort_by_int(entry => entry.comparison.distance)
-  ranking
+  ranking.truncate(nearest)
+}
+
+// Whether the stored sequence with this index and distance is one of the entries, or else at least
+// `nearest` of them are nearer, or as near and stored earlier.
+pub spec fn keeps_or_beats(entries: [Ranked], nearest: Int, index: Int, distance: Int) -> Bool {
+  (any entry in entries {
+    entry.index == index and entry.comparison.distance == distance
+  }) or entries.count(entry => entry.beats(index, distance)) >= nearest
+}
+
+pub spec fn Ranked.beats(self, index: Int, distance: Int) -> Bool {
+  @comparison.distance < distance or (@comparison.distance == distance and @index < index)
+}
+
+spec fn are_ties_in_order(entries: [Ranked]) -> Bool {
+  every j in 0..entries.size {
+    every i in 0..j {
+      entries[i].comparison.distance != entries[j].comparison.distance
+        or entries[i].index < entries[j].index
+    }
+  }
 }
 
 pub spec fn Ranked.is_from(self, stored: [Sequence], observed: [Event], costs: Costs) -> Bool {

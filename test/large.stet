@@ -79,4 +79,16 @@ fn main() {
   stored = List.filled_by(500, seed => Sequence { name: "{seed}", events: recording(100, 2, seed) })
   played = replay(stored[321].events)
   check("ranking 500 sequences of 100", () => rank(stored, played, costs, :best)[0].index == 321)
+
+  // Pattern k is an excerpt whose first event is k late.
+  patterns = List.filled_by(1000, k => {
+    var events = copy long[50 * k..50 * k + 16]
+    events[0].time += k
+    Sequence { name: "{k}", events }
+  })
+
+  check("the nearest 5 of 1000 patterns, among 50000 events", () => {
+    nearest = rank(patterns.reversed(), long[..50_000], costs, nearest: 5)
+    nearest.map(entry => entry.name) == ["0", "1", "2", "3", "4"]
+  })
 }

@@ -23,9 +23,11 @@ test "nothing stored gives an empty ranking" { expect rank([], taps([1]), costs)
 
 test "with nothing stored, an empty range is refused, and no other delay is" {
   expect rank([], taps([0]), costs, :best_between(5, each(1, 4))) fails :empty_delay_range
+  expect rank([], taps([0]), costs, :best_between(5, 1), each(0, 3)) fails :empty_delay_range
 
   delay = each(Delay.best_between(1, 5), Delay.best_between(5, 5), Delay.best, Delay.fixed(-3))
   expect rank([], taps([0]), costs, delay).is_empty()
+  expect rank([], taps([0]), costs, delay, 3).is_empty()
 }
 
 test "a sequence that can't be compared fails the ranking, and isn't just left out" {
@@ -49,4 +51,41 @@ test "a ranking holds what compare gives, and ties keep their stored order" (see
     expect entry.comparison
       == compare(stored[entry.index].events, observed, prices, :best_between(-3, 8))
   }
+}
+
+test "a count keeps just that many of the nearest, or all if there are fewer" {
+  ends = [("A", 530), ("B", 510), ("C", 490), ("D", 500)]
+  stored = ends.map(((name, end)) => Sequence { name, events: taps([0, end]) })
+  played = taps([0, 500])
+  two = rank(stored, played, costs, nearest: 2)
+  expect two.map(entry => (entry.name, entry.index, entry.comparison.distance))
+    == [("D", 3, 0), ("B", 1, 10)]
+
+  all = rank(stored, played, costs, nearest: each(4, 9, Int.max_value()))
+  expect all.map(entry => entry.name) == ["D", "B", "C", "A"]
+  expect rank(stored, played, costs, nearest: 0).is_empty()
+}
+
+test "the nearest few are the start of the full ranking, ties included" (seed: Int) {
+  var rng = random.new(seed)
+  stored =
+    List.filled_by(rng.below(16), k => Sequence { name: "{k}", events: scatter(edit rng, 3, 6, 2) })
+  observed = scatter(edit rng, 3, 6, 2)
+  prices = some_costs(edit rng)
+  full = rank(stored, observed, prices, :best)
+  for count in 0..=stored.size + 1 {
+    expect rank(stored, observed, prices, :best, count) == full.first_items(count)
+  }
+}
+
+test "a sequence that can't be compared fails the call, even if it wouldn't be kept" {
+  played = taps([1])
+  stored = [
+    Sequence { name: "near", events: played },
+    Sequence { name: "far", events: taps([Int.min_value(), Int.min_value()]) },
+  ]
+  nearest = each(0..=2)
+  dear = Costs { shift: 1, unmatched: Int.max_value() / 2 }
+  expect rank(stored, played, dear, nearest: nearest) fails :costs_too_large
+  expect rank(stored, played, Costs { ..costs, shift: 0 }, nearest: nearest) fails :offset_too_large
 }
