@@ -1,7 +1,7 @@
-// Laws that follow from the claims on `compare`. They check that those claims mean what they seem
-// to, since a slip in `is_pairing` or `cost_of` could leave them true and empty.
+// Laws that follow from the claims on `compare` and `rank`. They check that those claims mean what
+// they seem to, since a slip in `is_pairing` or `cost_of` could leave them true and empty.
 
-import ./cadence { Comparison, Costs, Delay, Event, compare }
+import ./cadence { Comparison, Costs, Count, Delay, Event, Ranked, Sequence, compare, rank }
 import ./core/pairing { Link, cost_of, expected_uses, is_pairing, observed_uses }
 
 // A search never does worse than the caller could by fixing one of the delays that it may use.
@@ -42,6 +42,56 @@ pub proof fn a_delayed_copy_is_at_no_distance(
   prove is_pairing(links, expected, observed)
   prove every link in links { link.shift_cost(expected, observed, costs, lag) == 0 }
   prove cost_of(links, expected, observed, costs, lag) == 0
+}
+
+// Asking for the nearest few gives exactly the start of the full ranking, ties included.
+pub proof fn the_nearest_few_start_the_full_ranking(
+  stored: [Sequence],
+  observed: [Event],
+  costs: Costs,
+  delay: Delay,
+  nearest: Count,
+) {
+  claim if rank(stored, observed, costs, delay, nearest) returns few
+      and rank(stored, observed, costs, delay) returns full {
+    few == full[..min(nearest, full.size)]
+  }
+
+  if rank(stored, observed, costs, delay, nearest) returns few
+      and rank(stored, observed, costs, delay) returns full {
+    prove every one in few {
+      every other in full { one.index != other.index or one == other }
+    }
+
+    prove every one in few { full.count(other => other.index == one.index) == 1 }
+    prove every one in few { full.has(one) }
+    prove every other in full {
+      cadence.keeps_or_beats(few, nearest, other.index, other.comparison.distance)
+    }
+
+    rankings_agree(few, full, few.size)
+  }
+}
+
+spec fn is_ranked(entries: [Ranked]) -> Bool {
+  every j in 0..entries.size {
+    every i in 0..j {
+      entries[i].beats(entries[j].index, entries[j].comparison.distance)
+    }
+  }
+}
+
+proof fn rankings_agree(few: [Ranked], full: [Ranked], size: Int) {
+  require is_ranked(few), is_ranked(full), 0 <= size <= few.size <= full.size
+  require every one in few { full.has(one) }
+  require every other in full {
+    few.has(other) or every one in few { one.beats(other.index, other.comparison.distance) }
+  }
+
+  decreases size
+  claim every at in 0..size { few[at] == full[at] }
+
+  if size > 0 { rankings_agree(few, full, size - 1) }
 }
 
 spec fn links_of(found: Comparison) -> List<Link> {
