@@ -39,6 +39,8 @@ pub proof fn a_delayed_copy_is_at_no_distance(
   claim if compare(expected, observed, costs, delay) returns found { found.distance == 0 }
 
   links = straight_links(expected.size)
+
+  // Linking each event to its own copy is a rival pairing, and costs nothing.
   prove is_pairing(links, expected, observed)
   prove every link in links { link.shift_cost(expected, observed, costs, lag) == 0 }
   prove cost_of(links, expected, observed, costs, lag) == 0
@@ -59,12 +61,6 @@ pub proof fn the_nearest_few_start_the_full_ranking(
 
   if rank(stored, observed, costs, delay, nearest) returns few
       and rank(stored, observed, costs, delay) returns full {
-    prove every one in few {
-      every other in full { one.index != other.index or one == other }
-    }
-
-    prove every one in few { full.count(other => other.index == one.index) == 1 }
-    prove every one in few { full.has(one) }
     prove every other in full {
       cadence.keeps_or_beats(few, nearest, other.index, other.comparison.distance)
     }

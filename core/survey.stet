@@ -94,8 +94,9 @@ fn Lane.add_to(self, edit range: Range, low: Int, high: Int, costs: Costs) {
   // The partners from `start` to before `end` are those that a chooser can coincide with.
   var start = 0, end = 0
   for at, chooser in @choosers {
-    // The range has taken in each chooser so far, at every delay.
     invariant range.is_narrowing(low, high) and 0 <= start <= end <= @partners.size
+
+    // The range has taken in each chooser so far, at every delay.
     invariant every delay in low..=high { range.takes_in(old range, self, at, costs, delay) }
     invariant if at < @choosers.size and start > 0 { @partners[start - 1] < @choosers[at] + low }
     invariant if at < @choosers.size and end > 0 { @partners[end - 1] <= @choosers[at] + high }

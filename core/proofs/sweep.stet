@@ -200,7 +200,6 @@ proof fn skipping(line: Timeline, other: Timeline, weights: Weights, from: Int, 
 
   if from < to {
     skipping(line, other, weights, from, to - 1, j)
-    sides_agree(line, other, weights)
     taking_an_offer(other, line, weights, [], j, to - 1)
   }
 }
