@@ -4,21 +4,28 @@
 None.
 
 ## Rules that must always hold
+Offsets and costs are measured after the stretch and the delay.
+
 1. Each of my events is either paired once or listed once as unmatched.
 2. Only events with equal labels are paired.
 3. Two events are never paired when dropping both would cost less.
 4. The itemized costs add up exactly to the distance, and each is the price that I set.
 5. No other way of pairing my events costs less than the distance.
-6. The delay that was found is one that I allowed, and no other that I allowed gives a smaller distance.
-7. A full ranking has each stored sequence once, compared with my costs and delay, and never puts a farther one before a nearer one.
+6. The stretch and the delay that were found are ones that I allowed, and no other allowed stretch and delay give a smaller distance.
+7. A full ranking has each stored sequence once, compared with my costs, stretch and delay, and never puts a farther one before a nearer one.
 8. My call is only refused for the fault that its `Problem` names.
 9. The nearest few are exactly the start of the full ranking, ties included.
-10. With free shifts, no other cheapest pairing at that delay has a smaller total of offsets, and `:offset_too_large` is only for an offset of the one that's taken.
+10. With free shifts, no other cheapest pairing at that stretch and delay has a smaller total of offsets, and `:offset_too_large` is only for an offset of the one that's taken.
+11. A call needn't give a stretch. It then takes my times as written, and answers just as a fixed stretch of 1,000,000 does.
 
 ## Other rules
+- A stretch is in whole millionths. The earliest expected event of any label stays put, and each other's distance from it is multiplied exactly and rounded, with halves going later. The delay is added after that.
+- Of stretches that tie on distance, a search takes the nearest to 1,000,000, and then the larger, whatever their delays and offsets are.
+- An expected time that doesn't fit in an Int at some allowed stretch is refused, even if that stretch wouldn't win, or the delay would bring the time back. A high that no step lands on isn't an allowed stretch.
 - If several pairings cost the same, the same input always gets the same one, but which one isn't promised. With free shifts, it's one of those that rule 10 allows.
-- Pairs with one label never cross: the earlier expected event gets the earlier observed one.
+- Pairs with one label never cross: the earlier expected event, by my own times, gets the earlier observed one.
 - Labels are compared byte for byte, and may be empty.
 - If one stored sequence can't be compared, the whole ranking fails, even if I ask for the nearest 0.
-- With nothing stored, an empty range of delays is refused. With any other delay the ranking is empty, whatever the costs are.
+- With nothing stored, an empty range of delays or of stretches is refused. Otherwise the ranking is empty, whatever the costs are.
 - A printed comparison has no rows for events that were on time, and replaces control characters in labels.
+- A missing event's row goes where it was due, after the stretch and the delay.
