@@ -9,12 +9,15 @@ import ./core/drift
 import ./core/pairing { Link, cost_of, is_pairing, total_offset_of }
 import ./core/problem
 import ./core/search
+import ./core/tempo { as_written }
 import ./core/tracks { split }
 
 pub type Event = tracks.Event
 pub type Costs = prices.Costs
 pub type ShiftCost = prices.ShiftCost
 pub type UnmatchedCost = prices.UnmatchedCost
+pub type Stretch = tempo.Stretch
+pub type Millionths = tempo.Millionths
 pub type Comparison = comparisons.Comparison
 pub type Pair = comparisons.Pair
 pub type Unmatched = comparisons.Unmatched
@@ -50,6 +53,25 @@ pub spec fn Delay.nearest_zero(self) -> Int {
 }
 
 // Whether the input has the fault that the problem names.
+pub spec fn is_caused_with_stretch(
+  refusal: Problem,
+  expected: [Event],
+  observed: [Event],
+  costs: Costs,
+  delay: Delay,
+  stretch: Stretch,
+) -> Bool {
+  match refusal {
+    :costs_too_large => (expected.size + observed.size) * costs.unmatched > Int.max_value()
+    :empty_delay_range => delay.is_empty()
+    :stretch_too_large => stretch.overflows(expected)
+    :offset_too_large => {
+      costs.shift == 0 and comparisons.has_huge_offset(expected, observed, delay.nearest_zero())
+    }
+  }
+}
+
+// The same, for claims about a call that gives no stretch.
 pub spec fn is_caused(
   refusal: Problem,
   expected: [Event],
@@ -57,13 +79,7 @@ pub spec fn is_caused(
   costs: Costs,
   delay: Delay,
 ) -> Bool {
-  match refusal {
-    :costs_too_large => (expected.size + observed.size) * costs.unmatched > Int.max_value()
-    :empty_delay_range => delay.is_empty()
-    :offset_too_large => {
-      costs.shift == 0 and comparisons.has_huge_offset(expected, observed, delay.nearest_zero())
-    }
-  }
+  is_caused_with_stretch(refusal, expected, observed, costs, delay, :fixed(1_000_000))
 }
 
 // Finds the cheapest way to turn the expected events into the observed ones. The events can be in
@@ -73,6 +89,7 @@ pub fn compare(
   observed: [Event],
   costs: Costs,
   delay: Delay = :fixed(0),
+  stretch: Stretch = :fixed(1_000_000),
 ) -> Comparison fails Problem {
   // Every event is paired once or listed once as unmatched, and none is made up.
   claim if succeeds {
@@ -148,14 +165,25 @@ pub fn compare(
   }
 
   // A refusal names a fault that the input has, and two of those faults are always refused.
-  claim if fails Problem(refusal) { is_caused(refusal, expected, observed, costs, delay) }
+  claim if fails Problem(refusal) {
+    is_caused_with_stretch(refusal, expected, observed, costs, delay, stretch)
+  }
+
   claim if is_caused(:costs_too_large, expected, observed, costs, delay) { fails :costs_too_large }
   claim if delay.is_empty() { fails }
 
   // No cost or saving is more than this, so they all fit if it does.
   _ = (expected.size + observed.size).checked_mul(costs.unmatched) else fail Problem.costs_too_large
 
-  by_label = split(expected, observed)
+  var by_label = split(expected, observed)
+  factor = match stretch {
+    :fixed(only) => only
+  }
+
+  if factor != as_written {
+    tempo.set_stretch(edit by_label, expected, tempo.checked_origin(expected, factor), factor)
+  }
+
   amount = match delay {
     :fixed(only) => only
     :best => search.best_delay(by_label, costs, Int.min_value(), Int.max_value())
@@ -165,7 +193,7 @@ pub fn compare(
 
   proof pairing.tables_bound_every_pairing(by_label, expected, observed, costs)
   proof pairing.tables_bound_every_total_offset(by_label, expected, observed, amount)
-  comparisons.itemize(by_label, costs, amount, proof_only(expected), proof_only(observed))
+  comparisons.itemize(by_label, costs, factor, amount, expected, proof_only(observed))
 }
 
 // A stored sequence. The name is only for the caller, and needn't be unique.

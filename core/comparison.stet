@@ -1,4 +1,4 @@
-// Itemizes the cheapest pairing at one delay.
+// Itemizes the cheapest pairing at one stretch and delay.
 
 part report, proofs/nearness
 
@@ -7,6 +7,7 @@ import ./drift { Drift, Point, fit }
 import ./grid { grid_of, most_saved, most_saved_by }
 import ./problem { Problem }
 import ./sweep
+import ./tempo { Millionths, as_written }
 import ./tracks { Event, Mark, Track, are_tracks_of, event_count, is_at, mentions }
 
 // An expected event and the observed one that it's paired with. The indexes are their positions in
@@ -17,7 +18,7 @@ pub data Pair {
   expected_time: Int,
   observed_index: Size,
   observed_time: Int,
-  offset: Int,  // How late the observed event is after the delay is taken off. Negative is early.
+  offset: Int,  // How late the observed event is after the stretch and delay. Negative is early.
   cost: Int,
 }
 
@@ -27,8 +28,9 @@ pub data Unmatched { label: Text, index: Size, time: Int, cost: Int }
 // How two sequences differ. Each list is in order of time, which for a pair is the expected time.
 pub data Comparison {
   costs: Costs,
-  delay: Int,     // What was added to each expected time.
-  distance: Int,  // The sum of the costs in the three lists.
+  stretch: Millionths = as_written,  // What the expected intervals were multiplied by.
+  delay: Int,                        // What was then added to each expected time.
+  distance: Int,                     // The sum of the costs in the three lists.
   pairs: List<Pair>,
   missing: List<Unmatched>,  // Expected, but not observed.
   extra: List<Unmatched>,    // Observed, but not expected.
@@ -47,12 +49,13 @@ pub fn Comparison.drift(self) -> Drift? {
 // The distance on Victor and Purpura's scale, where an unmatched event costs 1.
 pub fn Comparison.victor_purpura(self) -> F64 { F64(@distance) / F64(@costs.unmatched) }
 
-// The two sequences are those that the tracks were split from.
+// The two sequences are those that the tracks were split from, before they were given the stretch.
 pub fn itemize(
   tracks: [Track],
   costs: Costs,
+  stretch: Millionths,
   delay: Int,
-  expected: ProofOnly<[Event]>,
+  expected: [Event],
   observed: ProofOnly<[Event]>,
 ) -> Comparison {
   proved require are_tracks_of(tracks, expected, observed)
@@ -86,7 +89,16 @@ pub fn itemize(
     result.saving_by_nearness() == most_saved_by(tracks, nearness, delay)
   }
 
-  var comparison = Comparison { costs, delay, distance: 0, pairs: [], missing: [], extra: [] }
+  var comparison = Comparison {
+    costs,
+    stretch,
+    delay,
+    distance: 0,
+    pairs: [],
+    missing: [],
+    extra: [],
+  }
+
   for at, track in tracks {
     invariant comparison.costs == costs and comparison.delay == delay
     invariant comparison.is_from(expected, observed) and comparison.is_priced()
@@ -115,12 +127,7 @@ pub fn itemize(
   comparison
 }
 
-fn Comparison.add_track(
-  edit self,
-  track: Track,
-  expected: ProofOnly<[Event]>,
-  observed: ProofOnly<[Event]>,
-) {
+fn Comparison.add_track(edit self, track: Track, expected: [Event], observed: ProofOnly<[Event]>) {
   proved require track.is_sorted(), track.is_from(expected, observed)
   proved require (expected.size + observed.size) * @costs.unmatched <= Int.max_value()
   proved require @is_from(expected, observed), @is_priced()
@@ -177,7 +184,9 @@ fn Comparison.add_track(
 
     match step {
       :missing => {
-        @missing.push(Unmatched.new(track.label, track.expected[i], @costs))
+        @missing.push(
+          Unmatched.new(track.label, as_given(track.expected[i], expected, @stretch), @costs)
+        )
         i += 1
       }
       :extra => {
@@ -188,7 +197,9 @@ fn Comparison.add_track(
         prove track.expected[i].index < expected.size and track.observed[j].index < observed.size
         prove 2 * @costs.unmatched <= Int.max_value()
         prove cells.pair_saving(i, j) > 0
-        @pairs.push(Pair.new(track.label, track.expected[i], track.observed[j], @costs, @delay))
+        given = as_given(track.expected[i], expected, @stretch)
+        due = i128(track.expected[i].time) + @delay
+        @pairs.push(Pair.new(track.label, given, track.observed[j], @costs, due))
         i += 1
         j += 1
       }
@@ -196,16 +207,21 @@ fn Comparison.add_track(
   }
 }
 
+// Gives an expected mark the caller's own time again. Without a stretch, that needs no lookup.
+fn as_given(mark: Mark, expected: [Event], stretch: Millionths) -> Mark {
+  if stretch == as_written { mark } else { Mark { ..mark, time: expected[mark.index].time } }
+}
+
 fn Unmatched.new(label: Str, mark: Mark, costs: Costs) -> Unmatched {
   Unmatched { label, index: mark.index, time: mark.time, cost: costs.unmatched }
 }
 
-fn Pair.new(label: Str, expected: Mark, observed: Mark, costs: Costs, delay: Int) -> Pair {
-  spec gap = observed.time - expected.time - delay
+fn Pair.new(label: Str, expected: Mark, observed: Mark, costs: Costs, due: i128) -> Pair {
+  spec gap = observed.time - due
   proved require max(gap, -gap) * costs.shift < 2 * costs.unmatched <= Int.max_value()
   claim if fails { costs.shift == 0 }
 
-  offset = i128(observed.time) - expected.time - delay
+  offset = observed.time - due
   Pair {
     label,
     expected_index: expected.index,

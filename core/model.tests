@@ -47,6 +47,19 @@ pub fn textbook(expected: [Event], observed: [Event], costs: Costs, delay: Int) 
   above[columns.size]
 }
 
+// The events at the times when they're due. It's none if one of those doesn't fit in an Int.
+pub fn stretch_by_hand(events: [Event], millionths: Int) -> List<Event>? {
+  earliest = events.map(event => event.time).min() else return []
+  var moved = List<Event>()
+  for event in events {
+    exact = (i128(event.time) - earliest) * millionths
+    rounded = exact / 1_000_000 + Int(exact % 1_000_000 >= 500_000)
+    moved.push(Event { ..event, time: try Int.of(earliest + rounded) })
+  }
+
+  moved
+}
+
 pub fn taps(times: [Int]) -> List<Event> { times.map(time => Event { label: "tap", time }) }
 
 // Has a tap at the position of each bit that's set.

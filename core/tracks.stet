@@ -4,7 +4,7 @@
 // Something that happened. Times can be in any unit, and labels are compared byte for byte.
 pub data Event { label: Text, time: Int }
 
-// An event's time, and its position in the caller's list.
+// An event's time after any stretch, and its position in the caller's list.
 pub data Mark { time: Int, index: Size }
 
 // The events of both sequences that have one label. Each list is in order of time.
