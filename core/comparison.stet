@@ -49,6 +49,13 @@ pub fn Comparison.drift(self) -> Drift? {
 // The distance on Victor and Purpura's scale, where an unmatched event costs 1.
 pub fn Comparison.victor_purpura(self) -> F64 { F64(@distance) / F64(@costs.unmatched) }
 
+// The earliest expected time, which a stretch leaves in place. It's 0 if nothing was expected.
+fn Comparison.origin(self) -> Int {
+  missed = @missing.first()?.time
+  paired = @pairs.first()?.expected_time else return missed else 0
+  min(paired, missed else paired)
+}
+
 // The two sequences are those that the tracks were split from, before they were given the stretch.
 pub fn itemize(
   tracks: [Track],

@@ -7,11 +7,16 @@ import unicode
 // `time` is on the observed events' clock.
 type Row { time: i128, cells: List<Text> }
 
+// A stretch as a plain number, such as 1.1.
+type Ratio = Decimal(6)
+
 // A summary, and then a row for each event that's early, late, missing or extra, in order of time.
 pub Comparison is Shown {
   fn text(self) -> Text {
+    ratio = Ratio.units(@stretch).text().without_trailing_zeros()
+    stretch = if @stretch == as_written { "" } else { ", stretch {ratio}" }
     var lines: List<Text> = [
-      "distance {@distance} at delay {@delay}",
+      "distance {@distance} at delay {@delay}{stretch}",
       "{@on_time().size} on time, {@early().size} early, {@late().size} late, "
         + "{@missing.size} missing, {@extra.size} extra",
       "drift: {if @drift() is some(found) { "{found}" } else { "unknown" }}",
@@ -47,9 +52,10 @@ fn Comparison.rows(self) -> List<Row> {
     })
   }
 
+  origin = @origin()
   for event in @missing {
     rows.push(Row {
-      time: i128(event.time) + @delay,
+      time: tempo.due_time(event.time, origin, @stretch) + @delay,
       cells: ["missing", event.label, "{event.time}", "", "", "{event.cost}"],
     })
   }
