@@ -3,13 +3,14 @@
 
 pub module
 
+import ./core/alignment
 import ./core/comparison as comparisons
 import ./core/costs as prices
 import ./core/drift
 import ./core/pairing { Link, cost_of, is_pairing, total_offset_of }
 import ./core/problem
 import ./core/search
-import ./core/tempo { as_written }
+import ./core/tempo
 import ./core/tracks { split }
 
 pub type Event = tracks.Event
@@ -52,6 +53,16 @@ pub spec fn Delay.nearest_zero(self) -> Int {
   }
 }
 
+// The lowest and the highest of the allowed delays.
+fn Delay.bounds(self) -> (Int, Int) {
+  match self {
+    :fixed(only) => (only, only)
+    :best => (Int.min_value(), Int.max_value())
+    :best_between(low, high) if low <= high => (low, high)
+    :best_between(_, _) => fail Problem.empty_delay_range
+  }
+}
+
 // Whether the input has the fault that the problem names.
 pub spec fn is_caused_with_stretch(
   refusal: Problem,
@@ -64,6 +75,7 @@ pub spec fn is_caused_with_stretch(
   match refusal {
     :costs_too_large => (expected.size + observed.size) * costs.unmatched > Int.max_value()
     :empty_delay_range => delay.is_empty()
+    :empty_stretch_range => stretch.is_empty()
     :stretch_too_large => stretch.overflows(expected)
     :offset_too_large => {
       costs.shift == 0 and comparisons.has_huge_offset(expected, observed, delay.nearest_zero())
@@ -83,7 +95,8 @@ pub spec fn is_caused(
 }
 
 // Finds the cheapest way to turn the expected events into the observed ones. The events can be in
-// any order, and several can share a time.
+// any order, and several can share a time. The stretch comes before the delay, and searches for
+// the two are made together.
 pub fn compare(
   expected: [Event],
   observed: [Event],
@@ -175,25 +188,12 @@ pub fn compare(
   // No cost or saving is more than this, so they all fit if it does.
   _ = (expected.size + observed.size).checked_mul(costs.unmatched) else fail Problem.costs_too_large
 
+  (low, high) = delay.bounds()
   var by_label = split(expected, observed)
-  factor = match stretch {
-    :fixed(only) => only
-  }
-
-  if factor != as_written {
-    tempo.set_stretch(edit by_label, expected, tempo.checked_origin(expected, factor), factor)
-  }
-
-  amount = match delay {
-    :fixed(only) => only
-    :best => search.best_delay(by_label, costs, Int.min_value(), Int.max_value())
-    :best_between(low, high) if low <= high => search.best_delay(by_label, costs, low, high)
-    :best_between(_, _) => fail Problem.empty_delay_range
-  }
-
+  best = alignment.align(edit by_label, expected, costs, stretch, low, high)
   proof pairing.tables_bound_every_pairing(by_label, expected, observed, costs)
-  proof pairing.tables_bound_every_total_offset(by_label, expected, observed, amount)
-  comparisons.itemize(by_label, costs, factor, amount, expected, proof_only(observed))
+  proof pairing.tables_bound_every_total_offset(by_label, expected, observed, best.delay)
+  comparisons.itemize(by_label, costs, best.stretch, best.delay, expected, proof_only(observed))
 }
 
 // A stored sequence. The name is only for the caller, and needn't be unique.

@@ -36,6 +36,7 @@ pub fn best_delay(tracks: [Track], costs: Costs, low: Int, high: Int) -> Int {
   claim is_winner(result, tracks, costs, low, high)
   claim if costs.shift == 0 { result == nearest_zero(low, high) }
 
+  if low == high { return low }
   common = tracks.filter(track => track.can_pair())
   first = nearest_zero(low, high)
   proof common_tracks_save_it_all(tracks, costs)
@@ -208,10 +209,15 @@ fn Trial.at(tracks: [Track], costs: Costs, delay: Int) -> Trial {
   proved require every track in tracks { track.is_sorted() }
   claim result.delay == delay and result.saving == most_saved(tracks, costs, delay)
 
-  Trial {
-    delay,
-    saving: tracks.sum(track => Int(sweep.best_saving(track, costs.weights(), delay))),
-  }
+  Trial { delay, saving: saving_at(tracks, costs, delay) }
+}
+
+// How much less the cheapest pairing at this delay costs than leaving every event unmatched.
+pub fn saving_at(tracks: [Track], costs: Costs, delay: Int) -> Int {
+  proved require every track in tracks { track.is_sorted() }
+  claim result == most_saved(tracks, costs, delay)
+
+  tracks.sum(track => Int(sweep.best_saving(track, costs.weights(), delay)))
 }
 
 fn Trial.beats(self, other: Trial) -> Bool { @merit() > other.merit() }

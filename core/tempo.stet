@@ -9,14 +9,21 @@ pub type Millionths = Int where it >= 1
 pub const as_written = 1_000_000
 
 // How much longer than the expected intervals the observed ones are taken to be. The earliest
-// expected event stays put, and the stretch itself is free.
-pub type Stretch = | fixed(Millionths)
+// expected event stays put, and the stretch itself is free. A search finds the one with the
+// smallest distance. If several tie, it takes the nearest to 1,000,000, and then the larger.
+pub type Stretch =
+  | fixed(Millionths)
+  // From a low to a high, by a step. The high is included if a step lands on it.
+  | best_between(Millionths, Millionths, Millionths)
 
 pub spec fn Stretch.allows(self, amount: Int) -> Bool {
   match self {
     :fixed(only) => amount == only
+    :best_between(low, high, step) => low <= amount <= high and (amount - low) % step == 0
   }
 }
+
+pub spec fn Stretch.is_empty(self) -> Bool { self is :best_between(low, high, _) and low > high }
 
 // Whether an expected time no longer fits in an Int at one of the allowed stretches.
 pub spec fn Stretch.overflows(self, expected: [Event]) -> Bool {
@@ -41,6 +48,15 @@ pub spec fn stretched_time(time: Int, origin: Int, stretch: Int) -> Int {
 pub spec fn all_fit(expected: [Event], stretch: Int) -> Bool {
   every event in expected {
     Int.min_value() <= stretched_time(event.time, origin_of(expected), stretch) <= Int.max_value()
+  }
+}
+
+// The first and the last of the allowed stretches, and the step from each to the next.
+internal fn Stretch.steps(self) -> (Millionths, Millionths, Millionths) {
+  match self {
+    :fixed(only) => (only, only, 1)
+    :best_between(low, high, step) if low <= high => (low, high - (high - low) % step, step)
+    :best_between(_, _, _) => fail Problem.empty_stretch_range
   }
 }
 

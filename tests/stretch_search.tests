@@ -1,0 +1,109 @@
+import cadence { Comparison, Costs, Delay, Event, Stretch, compare }
+import random
+import ../core/model { scatter, some_costs, stretch_by_hand, taps, textbook }
+
+const costs = Costs { shift: 1, unmatched: 50 }
+const free = Costs { shift: 0, unmatched: 50 }
+const wide = Stretch.best_between(800_000, 1_250_000, 10_000)
+
+test "a slow, late performance gets its tempo and its delay" {
+  expected = taps([1000, 1500, 1750, 2000, 3000])
+  observed = taps([4000, 4550, 4825, 5100, 6200])
+  found = compare(expected, observed, costs, :best, wide)
+  expect found.stretch == 1_100_000 and found.on_time().size == 5
+  expect found.pairs[4].expected_time == 3000
+  expect "{found}".lines()[0] == "distance 0 at delay 3000, stretch 1.1"
+  expect "{compare(expected, observed, costs, :best)}".lines()[0] == "distance 225 at delay 3050"
+}
+
+test "of equally good stretches, the nearest to 1,000,000 wins, and then the larger" {
+  found = compare(taps([0, 1000]), taps([0, 990, 1010]), costs, stretch: wide)
+  expect found.distance == 50 and found.stretch == 1_010_000
+  expect found.extra.map(event => event.time) == [990]
+  expect compare(taps([0, 1000]), taps([0, 990, 1020]), costs, stretch: wide).stretch == 990_000
+  expect compare([], taps([5]), costs, stretch: wide).stretch == 1_000_000
+}
+
+test "a tie goes by the stretch before the delay" {
+  found = compare(taps([0, 1000]), taps([0, 1100, 9000, 10_010]), costs, :best, wide)
+  expect found.stretch == 1_010_000 and found.delay == 9000
+}
+
+test "only the stretches that a step lands on are tried" {
+  search = Stretch.best_between(900_000, 1_100_000, 30_000)
+  found = compare(taps([0, 1000]), taps([0, 1100]), costs, stretch: search)
+  expect found.stretch == 1_080_000 and found.distance == 20
+
+  tied = compare(taps([0, 1000]), taps([0, 1100]), free, stretch: search)
+  expect tied.stretch == 990_000 and tied.distance == 0
+  expect tied.pairs.map(pair => pair.offset) == [0, 110]
+}
+
+test "a range includes its ends, and can't be empty" {
+  expect compare(taps([0, 1000]), taps([0, 800]), costs, stretch: wide).stretch == 800_000
+  expect compare(taps([0, 1000]), taps([0, 1250]), costs, stretch: wide).stretch == 1_250_000
+  expect compare([], [], costs, stretch: :best_between(7, 7, 3)).stretch == 7
+
+  backward = Stretch.best_between(1_100_000, each(900_000, 1_099_999), 1)
+  expect compare([], [], costs, stretch: backward) fails :empty_stretch_range
+}
+
+test "a search is refused if a time doesn't fit at a stretch that it allows" {
+  far = taps([0, 1 << 62])
+  lands = each(
+    Stretch.best_between(1_000_000, 2_000_000, 500_000),
+    Stretch.best_between(1, Int.max_value(), 1),
+  )
+  expect compare(far, [], costs, stretch: lands) fails :stretch_too_large
+
+  found = compare(far, [], costs, stretch: :best_between(1_000_000, 2_000_000, 600_000))
+  expect found.distance == 100 and found.stretch == 1_000_000
+}
+
+test "a search can reach the largest stretch and step" {
+  most = Int.max_value()
+  (low, step, best) = each((1, most - 1, most), (2, most, 2), (most - 4, 3, most - 1))
+  found =
+    compare(taps([0, 1_000_000]), taps([0, most]), costs, stretch: :best_between(low, most, step))
+  expect found.stretch == best
+}
+
+test "an offset that doesn't fit is only refused at the stretch that's taken" {
+  expected = [Event { label: "cue", time: -10 }] + taps([0])
+  observed = taps([Int.min_value()])
+  expect compare(expected, observed, free, stretch: wide).pairs[0].offset == Int.min_value()
+
+  slower = Stretch.best_between(1_100_000, 1_200_000, 100_000)
+  expect compare(expected, observed, free, stretch: slower) fails :offset_too_large
+}
+
+test "the search agrees with trying each stretch and each delay" (seed: Int) {
+  var rng = random.new(seed)
+  expected = scatter(edit rng, 6, 20, 2)
+  observed = scatter(edit rng, 6, 20, 2)
+  prices = some_costs(edit rng)
+  low = 50_000 * (1 + rng.below(24))
+  high = low + 25_000 * rng.below(33)
+  step = 50_000 * (1 + rng.below(5))
+  for (delay, from, to) in [
+    (Delay.fixed(3), 3, 3),
+    (:best, -40, 40),
+    (:best_between(-9, 2), -9, 2),
+  ] {
+    var trials = List<(Int, Int, Int)>()
+    for stretch in low..=high by step {
+      due = stretch_by_hand(expected, stretch) else panic("the times are small")
+      for lag in from..=to {
+        trials.push((textbook(due, observed, prices, lag), stretch, lag))
+      }
+    }
+
+    best = trials.min_by(((distance, stretch, lag)) => {
+      (distance, (stretch - 1_000_000).abs(), -stretch, lag.abs(), -lag)
+    })
+
+    found = compare(expected, observed, prices, delay, :best_between(low, high, step))
+    expect (found.distance, found.stretch, found.delay) == best
+    expect found == compare(expected, observed, prices, delay, :fixed(found.stretch))
+  }
+}
