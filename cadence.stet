@@ -54,7 +54,7 @@ pub spec fn Delay.nearest_zero(self) -> Int {
 }
 
 // The lowest and the highest of the allowed delays.
-fn Delay.bounds(self) -> (Int, Int) {
+fn Delay.checked_bounds(self) -> (Int, Int) {
   match self {
     :fixed(only) => (only, only)
     :best => (Int.min_value(), Int.max_value())
@@ -188,7 +188,7 @@ pub fn compare(
   // No cost or saving is more than this, so they all fit if it does.
   _ = (expected.size + observed.size).checked_mul(costs.unmatched) else fail Problem.costs_too_large
 
-  (low, high) = delay.bounds()
+  (low, high) = delay.checked_bounds()
   var by_label = split(expected, observed)
   best = alignment.align(edit by_label, expected, costs, stretch, low, high)
   proof pairing.tables_bound_every_pairing(by_label, expected, observed, costs)
@@ -207,14 +207,15 @@ pub type Count = Int where it >= 0
 
 // Compares each stored sequence, as the expected events, with the observed ones, and lists them
 // from nearest to farthest. Ties keep their stored order. A search finds each sequence its own
-// delay. Only the first `nearest` entries are kept, so that memory needn't grow with the number
-// stored. Left out, that's all of them.
+// stretch and delay. Only the first `nearest` entries are kept, so that memory needn't grow with
+// the number stored. Left out, that's all of them.
 pub fn rank(
   stored: [Sequence],
   observed: [Event],
   costs: Costs,
   delay: Delay = :fixed(0),
   nearest: Count = Int.max_value(),
+  stretch: Stretch = :fixed(1_000_000),
 ) -> List<Ranked> fails Problem {
   claim if succeeds { result.size == min(nearest, stored.size) }
 
@@ -226,7 +227,7 @@ pub fn rank(
   // Every stored sequence can be compared, and is only left out if `nearest` others come before it.
   claim if succeeds {
     every i in 0..stored.size {
-      compare(stored[i].events, observed, costs, delay) returns found
+      compare(stored[i].events, observed, costs, delay, stretch) returns found
         and keeps_or_beats(result, nearest, i, found.distance)
     }
   }
@@ -239,7 +240,7 @@ pub fn rank(
   // Each comparison is the one that `compare` gives, so all of its claims hold here too.
   claim if succeeds {
     every entry in result {
-      compare(stored[entry.index].events, observed, costs, delay) returns found
+      compare(stored[entry.index].events, observed, costs, delay, stretch) returns found
         and entry.comparison == found
     }
   }
@@ -259,31 +260,35 @@ pub fn rank(
     }
   }
 
-  // A refusal names a fault that the delay or one of the comparisons has.
+  // A refusal names a fault that the delay, the stretch or one of the comparisons has.
   claim if fails Problem(refusal) {
     (refusal == :empty_delay_range and delay.is_empty())
-      or any sequence in stored { is_caused(refusal, sequence.events, observed, costs, delay) }
+      or (refusal == :empty_stretch_range and stretch.is_empty())
+      or any sequence in stored {
+        is_caused_with_stretch(refusal, sequence.events, observed, costs, delay, stretch)
+      }
   }
 
   // An empty range is always refused, even if there's no comparison to refuse it.
-  claim if delay.is_empty() { fails }
+  claim if delay.is_empty() or stretch.is_empty() { fails }
 
-  if stored.is_empty() and delay is :best_between(low, high) and low > high {
-    fail Problem.empty_delay_range
+  if stored.is_empty() {
+    _ = delay.checked_bounds()
+    _ = tempo.checked_steps(stretch)
   }
 
   var ranking = List<Ranked>()
   for index, sequence in stored {
     // The comparisons that are held grow with the count, and not with the number stored.
     invariant min(nearest, index) <= ranking.size <= min(2 * nearest, index)
-    invariant index == 0 or not delay.is_empty()
+    invariant index == 0 or not (delay.is_empty() or stretch.is_empty())
     invariant are_ties_in_order(ranking)
     invariant every entry in ranking {
       entry.index < index and entry.is_from(stored, observed, costs)
     }
 
     invariant every entry in ranking {
-      compare(stored[entry.index].events, observed, costs, delay) returns found
+      compare(stored[entry.index].events, observed, costs, delay, stretch) returns found
         and entry.comparison == found
     }
 
@@ -292,11 +297,11 @@ pub fn rank(
     }
 
     invariant every i in 0..index {
-      compare(stored[i].events, observed, costs, delay) returns found
+      compare(stored[i].events, observed, costs, delay, stretch) returns found
         and keeps_or_beats(ranking, nearest, i, found.distance)
     }
 
-    comparison = compare(sequence.events, observed, costs, delay)
+    comparison = compare(sequence.events, observed, costs, delay, stretch)
     ranking.push(Ranked { index, name: sequence.name, comparison })
 
     // Waiting for twice the count spreads the cost of a sort over many entries.

@@ -22,7 +22,7 @@ pub fn align(
   low: Int,
   high: Int,
 ) -> Alignment {
-  (first, last, step) = stretch.steps()
+  (first, last, step) = tempo.checked_steps(stretch)
   if first == as_written and last == as_written {
     return Alignment { stretch: as_written, delay: search.best_delay(tracks, costs, low, high) }
   }

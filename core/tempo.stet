@@ -52,8 +52,8 @@ pub spec fn all_fit(expected: [Event], stretch: Int) -> Bool {
 }
 
 // The first and the last of the allowed stretches, and the step from each to the next.
-internal fn Stretch.steps(self) -> (Millionths, Millionths, Millionths) {
-  match self {
+pub fn checked_steps(stretch: Stretch) -> (Millionths, Millionths, Millionths) {
+  match stretch {
     :fixed(only) => (only, only, 1)
     :best_between(low, high, step) if low <= high => (low, high - (high - low) % step, step)
     :best_between(_, _, _) => fail Problem.empty_stretch_range

@@ -1,8 +1,9 @@
-import cadence { Costs, Delay, Sequence, compare, rank }
+import cadence { Costs, Delay, Sequence, Stretch, compare, rank }
 import random
 import ../core/model { scatter, some_costs, taps }
 
 const costs = Costs { shift: 1, unmatched: 50 }
+const wide = Stretch.best_between(800_000, 1_250_000, 10_000)
 
 test "each stored sequence gets its own delay" {
   stored = [
@@ -88,4 +89,58 @@ test "a sequence that can't be compared fails the call, even if it wouldn't be k
   dear = Costs { shift: 1, unmatched: Int.max_value() / 2 }
   expect rank(stored, played, dear, nearest: nearest) fails :costs_too_large
   expect rank(stored, played, Costs { ..costs, shift: 0 }, nearest: nearest) fails :offset_too_large
+}
+
+test "each stored sequence gets its own stretch" {
+  stored = [
+    Sequence { name: "A", events: taps([0, 600, 1200, 2300]) },
+    Sequence { name: "B", events: taps([0, 500, 1000, 2000]) },
+    Sequence { name: "C", events: taps([0, 600, 1200, 2400]) },
+  ]
+
+  played = taps([0, 600, 1200, 2400])
+  ranking = rank(stored, played, costs, stretch: wide)
+  expect ranking.map(entry => (entry.name, entry.comparison.distance, entry.comparison.stretch))
+    == [("B", 0, 1_200_000), ("C", 0, 1_000_000), ("A", 80, 1_040_000)]
+  expect rank(stored, played, costs, nearest: 1, stretch: wide).map(entry => entry.name) == ["B"]
+}
+
+test "with nothing stored, an empty range of stretches is refused, and no other stretch is" {
+  backward = Stretch.best_between(1_100_000, 900_000, 1)
+  expect rank([], taps([0]), costs, stretch: backward) fails :empty_stretch_range
+  expect rank([], taps([0]), costs, :best, each(0, 3), backward) fails :empty_stretch_range
+
+  stretch = each(wide, Stretch.best_between(5, 5, 1), Stretch.fixed(Int.max_value()))
+  expect rank([], taps([0]), costs, stretch: stretch).is_empty()
+}
+
+test "a sequence that can't be stretched fails the call, even if it wouldn't be kept" {
+  stored = [1, 1 << 62].map(end => Sequence { name: "{end}", events: taps([0, end]) })
+  expect rank(
+    stored,
+    taps([0, 2]),
+    costs,
+    :best,
+    each(0..=2),
+    :fixed(2_000_000),
+  ) fails :stretch_too_large
+}
+
+test "with a search for the stretch, the nearest few are the start of the full ranking" (
+  seed: Int,
+) {
+  var rng = random.new(seed)
+  stored =
+    List.filled_by(rng.below(8), k => Sequence { name: "{k}", events: scatter(edit rng, 3, 9, 2) })
+  observed = scatter(edit rng, 3, 9, 2)
+  prices = some_costs(edit rng)
+  stretch = Stretch.best_between(500_000, 2_000_000, 500_000)
+  full = rank(stored, observed, prices, :best, stretch: stretch)
+  for entry in full {
+    expect entry.comparison == compare(stored[entry.index].events, observed, prices, :best, stretch)
+  }
+
+  for count in 0..=stored.size + 1 {
+    expect rank(stored, observed, prices, :best, count, stretch) == full.first_items(count)
+  }
 }
