@@ -1,9 +1,10 @@
 // Runs long sequences with known answers through each call, and prints how long each took.
-import cadence { Costs, Delay, Event, Sequence, compare, rank }
+import cadence { Costs, Delay, Event, Sequence, Stretch, compare, rank }
 import random
 
 const costs = Costs { shift: 1, unmatched: 50 }
 const lag = 12_345
+const wide = Stretch.best_between(800_000, 1_250_000, 10_000)
 
 // The events are so far apart that a shifted one can only pair with its own original.
 fn recording(size: Int, labels: Int, seed: Int = 1) -> List<Event> {
@@ -45,11 +46,53 @@ fn check_replay(size: Int, labels: Int, delay: Delay) {
   })
 }
 
+// Makes each interval 10% longer. The first event has to be the earliest.
+fn slowed(events: [Event]) -> List<Event> {
+  events.map(event => Event { ..event, time: event.time + (event.time - events[0].time + 5) / 10 })
+}
+
+fn check_slow_replay(size: Int, labels: Int, delay: Delay, stretch: Stretch) {
+  expected = recording(size, labels)
+  observed = replay(slowed(expected))
+  check("{size} slow events, {labels} labels, {delay}, stretch {stretch}", () => {
+    found = compare(expected, observed, costs, delay, stretch)
+    found.stretch == 1_100_000 and found.delay == lag and found.distance == 6 * size
+  })
+}
+
+fn check_stretches() {
+  check_slow_replay(1_000_000, 1, :fixed(lag), :fixed(1_100_000))
+  check_slow_replay(1_000_000, 1, :fixed(lag), wide)
+  check_slow_replay(200_000, 100_000, :fixed(lag), wide)
+  check_slow_replay(300, 1, :best, wide)
+
+  start = 1_800_000_000_000
+  cycles = List.filled_by(3600, k => Event { label: "tap", time: start + 1000 * k })
+  slow = List.filled_by(3600, k => Event { label: "tap", time: start + 250 + 1001 * k })
+  check("an hour of cycles that run 0.1% slow", () => {
+    rates = Stretch.best_between(998_000, 1_002_000, 10)
+    found = compare(cycles, slow, costs, :best_between(-500, 500), rates)
+    found.distance == 0 and found.delay == 250 and found.stretch == 1_001_000
+  })
+
+  stored = List.filled_by(40, seed => Sequence { name: "{seed}", events: recording(16, 1, seed) })
+  check("ranking 40 rhythms against each of them, played 10% slow", () => {
+    var right = 0
+    for index, rhythm in stored {
+      ranking = rank(stored, replay(slowed(rhythm.events)), costs, :best, stretch: wide)
+      right += Int(ranking[0].index == index)
+    }
+
+    right == 40
+  })
+}
+
 fn main() {
   check_replay(1_000_000, 1, :fixed(lag))
   check_replay(200_000, 100_000, :fixed(lag))
   check_replay(100_000, 1, :best_between(-60_000, 60_000))
   check_replay(10_000, 1, :best)
+  check_stretches()
 
   long = recording(1_000_000, 1)
   pattern = long[700_000..700_050].map(event => Event { ..event, time: event.time - 350_000_000 })

@@ -1,4 +1,5 @@
-// Checks that a comparison takes about as long on awkward sequences as on plain ones of their size.
+// Checks that a comparison takes about as long on awkward sequences as on plain ones of their size,
+// and that a search for the stretch is no slower than trying each.
 import cadence { Costs, Delay, Event, compare }
 import random
 
@@ -93,8 +94,30 @@ fn check_free_shifts() {
   }
 }
 
+// The delay is fixed, since a search for it would take nearly all of the time on both sides.
+fn check_stretch_search() {
+  var rng = random.new(4)
+  expected = scatter(edit rng, 50_000, 1 << 24)
+  observed = scatter(edit rng, 50_000, 1 << 24)
+  for _ in 0..3 {
+    start = Clock.monotonic()
+    for stretch in 900_000..=1_100_000 by 10_000 {
+      _ = compare(expected, observed, costs, stretch: :fixed(stretch))
+    }
+
+    middle = Clock.monotonic()
+    _ = compare(expected, observed, costs, stretch: :best_between(900_000, 1_100_000, 10_000))
+    (in_turn, searched) = (middle - start, Clock.monotonic() - middle)
+    Console.print("a search for the stretch: {searched}, against {in_turn}")
+    if searched <= in_turn { return }
+  }
+
+  panic("a search for the stretch is slower than trying each in turn")
+}
+
 fn main() {
   check_other_labels()
   check_bursts()
   check_free_shifts()
+  check_stretch_search()
 }
