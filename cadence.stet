@@ -10,7 +10,7 @@ import ./core/drift
 import ./core/pairing { Link, cost_of, is_pairing, total_offset_of }
 import ./core/problem
 import ./core/search
-import ./core/tempo
+import ./core/tempo { origin_of, stretched }
 import ./core/tracks { split }
 
 pub type Event = tracks.Event
@@ -78,7 +78,15 @@ pub spec fn is_caused_with_stretch(
     :empty_stretch_range => stretch.is_empty()
     :stretch_too_large => stretch.overflows(expected)
     :offset_too_large => {
-      costs.shift == 0 and comparisons.has_huge_offset(expected, observed, delay.nearest_zero())
+      costs.shift == 0 and any amount: Millionths {
+        stretch.allows(amount)
+          and tempo.all_fit(expected, amount)
+          and comparisons.has_huge_offset(
+            stretched(expected, amount),
+            observed,
+            delay.nearest_zero(),
+          )
+      }
     }
   }
 }
@@ -119,7 +127,7 @@ pub fn compare(
   // Only equal labels pair, and only if that costs less than dropping both.
   claim if succeeds {
     every pair in result.pairs {
-      a = expected[pair.expected_index]
+      a = stretched(expected, result.stretch)[pair.expected_index]
       b = observed[pair.observed_index]
       offset = b.time - a.time - result.delay
       a.label == b.label and max(offset, -offset) * costs.shift < 2 * costs.unmatched
@@ -131,6 +139,9 @@ pub fn compare(
     result.costs == costs and result.is_priced() and result.adds_up()
   }
 
+  // Offsets are measured after the delay, and a stretch from the earliest expected event.
+  claim if succeeds { result.is_priced_from(origin_of(expected)) }
+
   // Each list is in order of time, and events at one time are in the caller's order.
   claim if succeeds { result.is_in_order() }
 
@@ -138,7 +149,8 @@ pub fn compare(
   claim if succeeds {
     every rival: List<Link> {
       if is_pairing(rival, expected, observed) {
-        result.distance <= cost_of(rival, expected, observed, costs, result.delay)
+        result.distance
+          <= cost_of(rival, stretched(expected, result.stretch), observed, costs, result.delay)
       }
     }
   }
@@ -147,21 +159,20 @@ pub fn compare(
   claim if succeeds and costs.shift == 0 {
     every rival: List<Link> {
       if is_pairing(rival, expected, observed)
-          and cost_of(rival, expected, observed, costs, result.delay) == result.distance {
-        result.total_offset() <= total_offset_of(rival, expected, observed, result.delay)
+          and cost_of(rival, stretched(expected, result.stretch), observed, costs, result.delay)
+            == result.distance {
+        result.total_offset()
+          <= total_offset_of(rival, stretched(expected, result.stretch), observed, result.delay)
       }
     }
   } by {
-    prove result.distance == (result.missing.size + result.extra.size) * costs.unmatched
-    prove every rival: List<Link> {
-      if cost_of(rival, expected, observed, costs, result.delay) == result.distance {
-        rival.size == result.pairs.size
-      }
-    }
+    a_free_tie_has_as_many_pairs(result, stretched(expected, result.stretch), observed)
   }
 
-  // The delay is one that the caller allowed.
-  claim if succeeds { delay.allows(result.delay) }
+  // The stretch and the delay are ones that the caller allowed.
+  claim if succeeds {
+    stretch.allows(result.stretch) and delay.allows(result.delay)
+  }
 
   // No pairing costs less at another allowed delay. If one ties, the delay that was found is the
   // nearer to 0, or else the positive one.
@@ -169,7 +180,7 @@ pub fn compare(
     every other: Int {
       every rival: List<Link> {
         if delay.allows(other) and other != result.delay and is_pairing(rival, expected, observed) {
-          cost = cost_of(rival, expected, observed, costs, other)
+          cost = cost_of(rival, stretched(expected, result.stretch), observed, costs, other)
           result.distance < cost
             or (result.distance == cost and search.wins_tie(result.delay, other))
         }
@@ -177,23 +188,63 @@ pub fn compare(
     }
   }
 
-  // A refusal names a fault that the input has, and two of those faults are always refused.
+  // Nor does one cost less at another allowed stretch, with any allowed delay. If one ties, the
+  // stretch that was found is the nearer to 1,000,000, or else the larger.
+  claim if succeeds {
+    every other: Millionths {
+      if stretch.allows(other) and other != result.stretch {
+        every lag: Int {
+          every rival: List<Link> {
+            if delay.allows(lag) and is_pairing(rival, expected, observed) {
+              cost = cost_of(rival, stretched(expected, other), observed, costs, lag)
+              result.distance < cost
+                or (result.distance == cost
+                  and search.wins_tie(result.stretch - 1_000_000, other - 1_000_000))
+            }
+          }
+        }
+      }
+    }
+  }
+
+  // A refusal names a fault that the input has, and all but a huge offset are always refused.
   claim if fails Problem(refusal) {
     is_caused_with_stretch(refusal, expected, observed, costs, delay, stretch)
   }
 
   claim if is_caused(:costs_too_large, expected, observed, costs, delay) { fails :costs_too_large }
-  claim if delay.is_empty() { fails }
+  claim if delay.is_empty() or stretch.is_empty() or stretch.overflows(expected) { fails }
 
   // No cost or saving is more than this, so they all fit if it does.
   _ = (expected.size + observed.size).checked_mul(costs.unmatched) else fail Problem.costs_too_large
 
   (low, high) = delay.checked_bounds()
   var by_label = split(expected, observed)
+  spec written = by_label
   best = alignment.align(edit by_label, expected, costs, stretch, low, high)
-  proof pairing.tables_bound_every_pairing(by_label, expected, observed, costs)
-  proof pairing.tables_bound_every_total_offset(by_label, expected, observed, best.delay)
+  proof tempo.stretching_keeps_tracks(written, expected, observed, best.stretch)
+  proof pairing.tables_bound_every_stretch(written, expected, observed, costs)
+  proof pairing.tables_bound_every_total_offset(
+    by_label,
+    stretched(expected, best.stretch),
+    observed,
+    best.delay,
+  )
   comparisons.itemize(by_label, costs, best.stretch, best.delay, expected, proof_only(observed))
+}
+
+proof fn a_free_tie_has_as_many_pairs(found: Comparison, due: [Event], observed: [Event]) {
+  require found.costs.shift == 0, found.is_priced(), found.adds_up()
+  require found.event_count() == due.size + observed.size
+  claim every rival: List<Link> {
+    if cost_of(rival, due, observed, found.costs, found.delay) == found.distance {
+      rival.size == found.pairs.size
+    }
+  }
+
+  prove found.missing.sum(event => event.cost) == found.missing.size * found.costs.unmatched
+  prove found.extra.sum(event => event.cost) == found.extra.size * found.costs.unmatched
+  prove found.distance == (found.missing.size + found.extra.size) * found.costs.unmatched
 }
 
 // A stored sequence. The name is only for the caller, and needn't be unique.

@@ -1,49 +1,66 @@
 // Laws that follow from the claims on `compare` and `rank`. They check that those claims mean what
 // they seem to, since a slip in `is_pairing` or `cost_of` could leave them true and empty.
 
-import ./cadence { Comparison, Costs, Count, Delay, Event, Ranked, Sequence, compare, rank }
+import ./cadence {
+  Comparison, Costs, Count, Delay, Event, Millionths, Ranked, Sequence, Stretch, compare, rank,
+}
 import ./core/pairing { Link, cost_of, expected_uses, is_pairing, observed_uses }
+import ./core/tempo { all_fit, origin_of, stretched }
 
-// A search never does worse than the caller could by fixing one of the delays that it may use.
+// A search never does worse than the caller could by fixing a stretch and a delay that it may use.
 pub proof fn searching_never_hurts(
   expected: [Event],
   observed: [Event],
   costs: Costs,
   delay: Delay,
-  guess: Int,
+  stretch: Stretch,
+  lag: Int,
+  factor: Millionths,
 ) {
-  require delay.allows(guess)
-  claim if compare(expected, observed, costs, delay) returns searched
-      and compare(expected, observed, costs, :fixed(guess)) returns guessed {
+  require delay.allows(lag), stretch.allows(factor)
+  claim if compare(expected, observed, costs, delay, stretch) returns searched
+      and compare(expected, observed, costs, :fixed(lag), :fixed(factor)) returns guessed {
     searched.distance <= guessed.distance
   }
 
-  if compare(expected, observed, costs, :fixed(guess)) returns guessed {
+  if compare(expected, observed, costs, :fixed(lag), :fixed(factor)) returns guessed {
     answer_is_a_pairing(guessed, expected, observed)
   }
 }
 
-// A faithful copy is never marked down, however late it is, if its delay is allowed.
+// A faithful copy is never marked down, however slow or late it is, if its stretch and its delay
+// are allowed. This says where its events are in its own words, as a check on `stretched`.
 pub proof fn a_delayed_copy_is_at_no_distance(
   expected: [Event],
   observed: [Event],
   costs: Costs,
   delay: Delay,
+  stretch: Stretch,
   lag: Int,
+  factor: Millionths,
+  start: Int,
 ) {
-  require delay.allows(lag), observed.size == expected.size
+  require delay.allows(lag), stretch.allows(factor), observed.size == expected.size
+  require every event in expected { start <= event.time }
+  require expected.is_empty() or any event in expected { start == event.time }
   require every i, event in expected {
-    observed[i].label == event.label and observed[i].time == event.time + lag
+    error = (observed[i].time - lag - start) * 1_000_000 - (event.time - start) * factor
+    observed[i].label == event.label and -500_000 < error <= 500_000
   }
 
-  claim if compare(expected, observed, costs, delay) returns found { found.distance == 0 }
+  claim if compare(expected, observed, costs, delay, stretch) returns found { found.distance == 0 }
 
-  links = straight_links(expected.size)
+  if all_fit(expected, factor) {
+    links = straight_links(expected.size)
+    due = stretched(expected, factor)
+    prove expected.is_empty() or start == origin_of(expected)
+    prove every i in 0..due.size { observed[i].time == due[i].time + lag }
 
-  // Linking each event to its own copy is a rival pairing, and costs nothing.
-  prove is_pairing(links, expected, observed)
-  prove every link in links { link.shift_cost(expected, observed, costs, lag) == 0 }
-  prove cost_of(links, expected, observed, costs, lag) == 0
+    // Linking each event to its own copy is a rival pairing, and costs nothing.
+    prove is_pairing(links, expected, observed)
+    prove every link in links { link.shift_cost(due, observed, costs, lag) == 0 }
+    prove cost_of(links, due, observed, costs, lag) == 0
+  }
 }
 
 // Asking for the nearest few gives exactly the start of the full ranking, ties included.
@@ -53,14 +70,15 @@ pub proof fn the_nearest_few_start_the_full_ranking(
   costs: Costs,
   delay: Delay,
   nearest: Count,
+  stretch: Stretch,
 ) {
-  claim if rank(stored, observed, costs, delay, nearest) returns few
-      and rank(stored, observed, costs, delay) returns full {
+  claim if rank(stored, observed, costs, delay, nearest, stretch) returns few
+      and rank(stored, observed, costs, delay, stretch: stretch) returns full {
     few == full[..min(nearest, full.size)]
   }
 
-  if rank(stored, observed, costs, delay, nearest) returns few
-      and rank(stored, observed, costs, delay) returns full {
+  if rank(stored, observed, costs, delay, nearest, stretch) returns few
+      and rank(stored, observed, costs, delay, stretch: stretch) returns full {
     prove every other in full {
       cadence.keeps_or_beats(few, nearest, other.index, other.comparison.distance)
     }
@@ -98,19 +116,21 @@ spec fn links_of(found: Comparison) -> List<Link> {
 proof fn answer_is_a_pairing(found: Comparison, expected: [Event], observed: [Event]) {
   require every i in 0..expected.size { found.expected_mentions(i) == 1 }
   require every i in 0..observed.size { found.observed_mentions(i) == 1 }
-  require found.is_from(expected, observed), found.is_priced(), found.adds_up()
+  require found.is_from(expected, observed), found.adds_up()
+  require all_fit(expected, found.stretch), found.is_priced_from(origin_of(expected))
   require found.event_count() == expected.size + observed.size
 
   spec links = links_of(found)
+  spec due = stretched(expected, found.stretch)
   claim is_pairing(links, expected, observed)
-  claim cost_of(links, expected, observed, found.costs, found.delay) == found.distance
+  claim cost_of(links, due, observed, found.costs, found.delay) == found.distance
 
   prove found.missing.sum(event => event.cost) == found.missing.size * found.costs.unmatched
   prove found.extra.sum(event => event.cost) == found.extra.size * found.costs.unmatched
   prove expected.size + observed.size - 2 * links.size == found.missing.size + found.extra.size
   prove every i: Int { expected_uses(links, i) <= found.expected_mentions(i) }
   prove every i: Int { observed_uses(links, i) <= found.observed_mentions(i) }
-  prove links.sum(link => link.shift_cost(expected, observed, found.costs, found.delay))
+  prove links.sum(link => link.shift_cost(due, observed, found.costs, found.delay))
     == found.pairs.sum(pair => pair.cost)
 }
 

@@ -1,14 +1,22 @@
 // Chooses the stretch and the delay together, by finding the best delay at each allowed stretch.
 
 import ./costs { Costs }
+import ./grid { most_saved }
 import ./search
-import ./tempo { Millionths, Stretch, as_written }
+import ./tempo { Millionths, Stretch, all_fit, as_written, origin_of, retimed, stretched }
 import ./tracks { Event, Track }
 
 pub data Alignment { stretch: Millionths, delay: Int }
 
-// What stays the same from one stretch to the next. The delays are from `low` to `high`.
-type Setup { expected: [Event], origin: Int, costs: Costs, low: Int, high: Int }
+// What stays the same from one stretch to the next. `written` is the tracks as they were split.
+type Setup {
+  expected: [Event],
+  origin: Int,
+  costs: Costs,
+  low: Int,
+  high: Int,
+  written: ProofOnly<List<Track>>,
+}
 
 type Trial { stretch: Millionths, delay: Int, saving: Int }
 
@@ -22,22 +30,75 @@ pub fn align(
   low: Int,
   high: Int,
 ) -> Alignment {
+  proved require tempo.are_as_written(tracks, expected)
+  claim if stretch.is_empty() {
+    fails :empty_stretch_range
+  } else if stretch.overflows(expected) {
+    fails :stretch_too_large
+  } else {
+    succeeds
+  }
+
+  claim if succeeds { stretch.allows(result.stretch) }
+  claim if succeeds {
+    tracks == retimed(old tracks, stretched(expected, result.stretch))
+  }
+
+  claim if succeeds { search.is_winner(result.delay, tracks, costs, low, high) }
+  claim if succeeds and costs.shift == 0 { result.delay == max(low, min(high, 0)) }
+  claim if succeeds {
+    every other: Millionths {
+      if stretch.allows(other) and other != result.stretch {
+        outranks(
+          result.stretch,
+          most_saved(tracks, costs, result.delay),
+          other,
+          retimed(old tracks, stretched(expected, other)),
+          costs,
+          low,
+          high,
+        )
+      }
+    }
+  }
+
   (first, last, step) = tempo.checked_steps(stretch)
   if first == as_written and last == as_written {
+    proof tempo.stretching_keeps_order(tracks, expected, as_written)
     return Alignment { stretch: as_written, delay: search.best_delay(tracks, costs, low, high) }
   }
 
   // Times only grow with the stretch, so they fit at each if they do at the last.
-  setup = Setup { expected, origin: tempo.checked_origin(expected, last), costs, low, high }
+  origin = tempo.checked_origin(expected, last)
+  setup = Setup { expected, origin, costs, low, high, written: proof_only(tracks) }
   var best = setup.try_stretch(edit tracks, first), tried = first
   while tried < last {
+    invariant stretch.allows(tried) and stretch.allows(best.stretch) and best.stretch <= tried
+    invariant tracks == setup.tracks_at(tried) and setup.gives(best)
+    invariant every other in first..=tried {
+      if stretch.allows(other) and other != best.stretch {
+        outranks(best.stretch, best.saving, other, setup.tracks_at(other), costs, low, high)
+      }
+    }
+
+    proof steps_skip_nothing(first, step, tried, last)
+    proof tempo.only_the_last_retiming_counts(
+      old tracks,
+      stretched(expected, tried),
+      stretched(expected, tried + step),
+    )
     tried += step
     trial = setup.try_stretch(edit tracks, tried)
     if trial.merit() > best.merit() { best = trial }
   }
 
+  proof tempo.only_the_last_retiming_counts(
+    old tracks,
+    stretched(expected, tried),
+    stretched(expected, best.stretch),
+  )
   if best.stretch != tried {
-    tempo.set_stretch(edit tracks, expected, setup.origin, best.stretch)
+    tempo.set_stretch(edit tracks, expected, origin, best.stretch)
   }
 
   Alignment { stretch: best.stretch, delay: best.delay }
@@ -45,9 +106,51 @@ pub fn align(
 
 // This doesn't itemize the pairing, so a stretch that loses can't fail with `:offset_too_large`.
 fn Setup.try_stretch(self, edit tracks: [Track], stretch: Millionths) -> Trial {
+  proved require tempo.are_as_written(@written, @expected)
+  proved require @origin == origin_of(@expected), all_fit(@expected, stretch)
+  proved require retimed(tracks, stretched(@expected, stretch)) == @tracks_at(stretch)
+  claim tracks == @tracks_at(stretch) and result.stretch == stretch and @gives(result)
+
   tempo.set_stretch(edit tracks, @expected, @origin, stretch)
+  proof tempo.stretching_keeps_order(@written, @expected, stretch)
   delay = search.best_delay(tracks, @costs, @low, @high)
   Trial { stretch, delay, saving: search.saving_at(tracks, @costs, delay) }
 }
 
 fn Trial.merit(self) -> (Int, Int, Int) { (@saving, -(@stretch - as_written).abs(), @stretch) }
+
+spec fn Setup.tracks_at(self, stretch: Int) -> List<Track> {
+  retimed(@written, stretched(@expected, stretch))
+}
+
+// Whether the trial has the best delay for its stretch, and what that saves.
+spec fn Setup.gives(self, trial: Trial) -> Bool {
+  moved = @tracks_at(trial.stretch)
+  search.is_winner(trial.delay, moved, @costs, @low, @high)
+    and trial.saving == most_saved(moved, @costs, trial.delay)
+    and (@costs.shift > 0 or trial.delay == max(@low, min(@high, 0)))
+}
+
+// Whether a stretch with this saving beats another, whose tracks are `rival`, at every delay.
+pub spec fn outranks(
+  stretch: Int,
+  saving: Int,
+  other: Int,
+  rival: [Track],
+  costs: Costs,
+  low: Int,
+  high: Int,
+) -> Bool {
+  every delay in low..=high {
+    lead = saving - most_saved(rival, costs, delay)
+    lead > 0 or (lead == 0 and search.wins_tie(stretch - as_written, other - as_written))
+  }
+}
+
+proof fn steps_skip_nothing(first: Int, step: Int, tried: Int, last: Int) {
+  require step >= 1, first <= tried, (tried - first) % step == 0
+  claim (tried + step - first) % step == 0
+  claim every other in tried + 1..=last {
+    if (other - first) % step == 0 { other >= tried + step }
+  }
+}

@@ -7,7 +7,7 @@ import ./drift { Drift, Point, fit }
 import ./grid { grid_of, most_saved, most_saved_by }
 import ./problem { Problem }
 import ./sweep
-import ./tempo { Millionths, as_written }
+import ./tempo { Millionths, all_fit, as_written, origin_of, stretched, stretched_time }
 import ./tracks { Event, Mark, Track, are_tracks_of, event_count, is_at, mentions }
 
 // An expected event and the observed one that it's paired with. The indexes are their positions in
@@ -65,11 +65,18 @@ pub fn itemize(
   expected: [Event],
   observed: ProofOnly<[Event]>,
 ) -> Comparison {
-  proved require are_tracks_of(tracks, expected, observed)
+  spec due = stretched(expected, stretch)
+  proved require all_fit(expected, stretch), are_tracks_of(tracks, due, observed)
   proved require every track in tracks { track.is_sorted() }
   proved require (expected.size + observed.size) * costs.unmatched <= Int.max_value()
-  claim if succeeds { result.costs == costs and result.delay == delay }
-  claim if succeeds { result.is_in_order() }
+  claim if succeeds {
+    result.costs == costs and result.stretch == stretch and result.delay == delay
+  }
+
+  claim if succeeds {
+    result.is_in_order() and result.is_priced_from(origin_of(expected))
+  }
+
   claim if succeeds { result.event_count() == expected.size + observed.size }
   claim if succeeds {
     result.is_from(expected, observed) and result.is_priced() and result.adds_up()
@@ -84,7 +91,7 @@ pub fn itemize(
   }
 
   claim if fails {
-    fails :offset_too_large and costs.shift == 0 and has_huge_offset(expected, observed, delay)
+    fails :offset_too_large and costs.shift == 0 and has_huge_offset(due, observed, delay)
   }
 
   claim if succeeds {
@@ -107,8 +114,11 @@ pub fn itemize(
   }
 
   for at, track in tracks {
-    invariant comparison.costs == costs and comparison.delay == delay
-    invariant comparison.is_from(expected, observed) and comparison.is_priced()
+    invariant comparison.costs == costs
+      and comparison.stretch == stretch
+      and comparison.delay == delay
+    invariant comparison.is_from(expected, observed)
+      and comparison.is_priced_from(origin_of(expected))
     invariant every i: Int {
       comparison.expected_mentions(i) == tracks[..at].sum(done => mentions(done.expected, i))
     }
@@ -131,15 +141,20 @@ pub fn itemize(
   comparison.extra.sort_by(event => (event.time, event.index))
   comparison.distance = comparison.pairs.sum(pair => pair.cost)
     + (comparison.missing.size + comparison.extra.size) * costs.unmatched
+  proof earliest_is_listed_first(comparison, expected, observed)
   comparison
 }
 
 fn Comparison.add_track(edit self, track: Track, expected: [Event], observed: ProofOnly<[Event]>) {
-  proved require track.is_sorted(), track.is_from(expected, observed)
+  spec due = stretched(expected, old @stretch)
+  proved require all_fit(expected, @stretch), track.is_sorted(), track.is_from(due, observed)
   proved require (expected.size + observed.size) * @costs.unmatched <= Int.max_value()
-  proved require @is_from(expected, observed), @is_priced()
+  proved require @is_from(expected, observed), @is_priced_from(origin_of(expected))
   claim @costs == old @costs and @delay == old @delay
-  claim if succeeds { @is_from(expected, observed) and @is_priced() }
+  claim if succeeds {
+    @is_from(expected, observed) and @is_priced_from(origin_of(expected))
+  }
+
   claim if succeeds {
     every k: Int {
       @expected_mentions(k) == (old self).expected_mentions(k) + mentions(track.expected, k)
@@ -153,7 +168,7 @@ fn Comparison.add_track(edit self, track: Track, expected: [Event], observed: Pr
   }
 
   claim if fails {
-    fails :offset_too_large and @costs.shift == 0 and has_huge_offset(expected, observed, @delay)
+    fails :offset_too_large and @costs.shift == 0 and has_huge_offset(due, observed, @delay)
   }
 
   spec cells = grid_of(track, (old @costs).weights(), old @delay)
@@ -205,8 +220,8 @@ fn Comparison.add_track(edit self, track: Track, expected: [Event], observed: Pr
         prove 2 * @costs.unmatched <= Int.max_value()
         prove cells.pair_saving(i, j) > 0
         given = as_given(track.expected[i], expected, @stretch)
-        due = i128(track.expected[i].time) + @delay
-        @pairs.push(Pair.new(track.label, given, track.observed[j], @costs, due))
+        delayed = i128(track.expected[i].time) + @delay
+        @pairs.push(Pair.new(track.label, given, track.observed[j], @costs, delayed))
         i += 1
         j += 1
       }
@@ -279,9 +294,13 @@ pub spec fn Comparison.is_from(self, expected: [Event], observed: [Event]) -> Bo
 }
 
 // Whether each item has the caller's price, and each pair costs less than dropping both its events.
-pub spec fn Comparison.is_priced(self) -> Bool {
+pub spec fn Comparison.is_priced(self) -> Bool { @is_priced_from(@origin()) }
+
+// The same, given the time that the stretch leaves in place.
+pub spec fn Comparison.is_priced_from(self, origin: Int) -> Bool {
   (every pair in @pairs {
-    pair.offset == pair.observed_time - pair.expected_time - @delay
+    pair.offset
+        == pair.observed_time - stretched_time(pair.expected_time, origin, @stretch) - @delay
       and pair.cost == max(pair.offset, -pair.offset) * @costs.shift
       and pair.cost < 2 * @costs.unmatched
   })
@@ -308,5 +327,15 @@ pub spec fn has_huge_offset(expected: [Event], observed: [Event], delay: Int) ->
     any b in observed {
       a.label == b.label and not (Int.min_value() <= b.time - a.time - delay <= Int.max_value())
     }
+  }
+}
+
+proof fn earliest_is_listed_first(found: Comparison, expected: [Event], observed: [Event]) {
+  require found.is_from(expected, observed), found.is_in_order()
+  require every i in 0..expected.size { found.expected_mentions(i) == 1 }
+  claim found.origin() == origin_of(expected)
+
+  if expected.find_where(event => event.time == origin_of(expected)) is some(i) {
+    prove found.expected_mentions(i) == 1
   }
 }

@@ -3,6 +3,7 @@
 
 import ./costs { Costs, Weights, nearness }
 import ./grid { grid_of, most_saved, most_saved_by }
+import ./tempo { Millionths, all_fit, retimed, stretched }
 import ./tracks {
   Event, Mark, Track, are_tracks_of, expected_marks, have_distinct_labels, mentions, observed_marks,
 }
@@ -71,7 +72,36 @@ pub spec fn Link.gap(self, expected: [Event], observed: [Event], delay: Int) -> 
   max(offset, -offset)
 }
 
-pub proof fn tables_bound_every_pairing(
+pub proof fn tables_bound_every_stretch(
+  tracks: [Track],
+  expected: [Event],
+  observed: [Event],
+  costs: Costs,
+) {
+  require are_tracks_of(tracks, expected, observed), have_distinct_labels(tracks)
+  require every track in tracks { track.is_sorted() }
+
+  spec all_unmatched = (expected.size + observed.size) * costs.unmatched
+  claim every stretch: Millionths {
+    if all_fit(expected, stretch) {
+      due = stretched(expected, stretch)
+      every delay: Int {
+        every links: List<Link> {
+          if is_pairing(links, expected, observed) {
+            cost_of(links, due, observed, costs, delay)
+              >= all_unmatched - most_saved(retimed(tracks, due), costs, delay)
+          }
+        }
+      }
+    }
+  } by {
+    tempo.stretching_keeps_tracks(tracks, expected, observed, stretch)
+    moved = stretched(expected, stretch)
+    tables_bound_every_pairing(retimed(tracks, moved), moved, observed, costs)
+  }
+}
+
+proof fn tables_bound_every_pairing(
   tracks: [Track],
   expected: [Event],
   observed: [Event],
