@@ -79,7 +79,7 @@ pub spec fn is_caused_with_stretch(
     :stretch_too_large => stretch.overflows(expected)
     :offset_too_large => {
       costs.shift == 0 and any amount: Millionths {
-        stretch.allows(amount)
+        alignment.wins_every_tie(amount, stretch)
           and tempo.all_fit(expected, amount)
           and comparisons.has_huge_offset(
             stretched(expected, amount),

@@ -1,7 +1,9 @@
 // Chooses the stretch and the delay together, by finding the best delay at each allowed stretch.
 
+part proofs/alignment
+
 import ./costs { Costs }
-import ./grid { most_saved }
+import ./grid { grid_of, most_saved }
 import ./search
 import ./tempo { Millionths, Stretch, all_fit, as_written, origin_of, retimed, stretched }
 import ./tracks { Event, Track }
@@ -60,6 +62,10 @@ pub fn align(
         )
       }
     }
+  }
+
+  claim if succeeds and costs.shift == 0 { wins_every_tie(result.stretch, stretch) } by {
+    every_stretch_ties(old tracks, expected, costs, result.delay)
   }
 
   (first, last, step) = tempo.checked_steps(stretch)
@@ -144,6 +150,16 @@ pub spec fn outranks(
   every delay in low..=high {
     lead = saving - most_saved(rival, costs, delay)
     lead > 0 or (lead == 0 and search.wins_tie(stretch - as_written, other - as_written))
+  }
+}
+
+// Whether this is the stretch that's used if all the allowed ones tie, as they do when shifts are
+// free.
+pub spec fn wins_every_tie(amount: Int, stretch: Stretch) -> Bool {
+  stretch.allows(amount) and every other: Millionths {
+    if stretch.allows(other) and other != amount {
+      search.wins_tie(amount - 1_000_000, other - 1_000_000)
+    }
   }
 }
 
