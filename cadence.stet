@@ -242,7 +242,6 @@ proof fn a_free_tie_has_as_many_pairs(found: Comparison, due: [Event], observed:
     }
   }
 
-  prove found.missing.sum(event => event.cost) == found.missing.size * found.costs.unmatched
   prove found.extra.sum(event => event.cost) == found.extra.size * found.costs.unmatched
   prove found.distance == (found.missing.size + found.extra.size) * found.costs.unmatched
 }

@@ -70,6 +70,7 @@ pub fn align(
 
   (first, last, step) = tempo.checked_steps(stretch)
   if first == as_written and last == as_written {
+    // This stretch moves nothing, so the tracks are already at it.
     proof tempo.stretching_keeps_order(tracks, expected, as_written)
     return Alignment { stretch: as_written, delay: search.best_delay(tracks, costs, low, high) }
   }
