@@ -19,8 +19,6 @@ Offsets and costs are measured after the stretch and the delay.
 11. A call needn't give a stretch. It then takes my times as written, and answers just as a fixed stretch of 1,000,000 does.
 
 ## Other rules
-- A stretch is in whole millionths. The earliest expected event of any label stays put, and each other's distance from it is multiplied exactly and rounded, with halves going later. The delay is added after that.
-- Of stretches that tie on distance, a search takes the nearest to 1,000,000, and then the larger, whatever their delays and offsets are.
 - An expected time that doesn't fit in an Int at some allowed stretch is refused, even if that stretch wouldn't win, or the delay would bring the time back. A high that no step lands on isn't an allowed stretch.
 - If several pairings cost the same, the same input always gets the same one, but which one isn't promised. With free shifts, it's one of those that rule 10 allows.
 - Pairs with one label never cross: the earlier expected event, by my own times, gets the earlier observed one.

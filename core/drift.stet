@@ -28,7 +28,8 @@ pub type Trend = steady | falling_behind | running_ahead
 pub data Drift {
   // It's steady unless `total` is over one unit of time, and stands out from the jitter.
   trend: Trend,
-  // How much the offset grows per unit of time. At 0.01, the observed intervals are 1% too long.
+  // How much the offset grows per unit of expected time, as given. At 0.01, the observed intervals
+  // are too long by 1% of the expected ones, on top of any stretch.
   rate: F64,
   // How much the line rises from the first pair to the last.
   total: F64,
