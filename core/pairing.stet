@@ -101,7 +101,7 @@ pub proof fn tables_bound_every_stretch(
   }
 }
 
-proof fn tables_bound_every_pairing(
+pub proof fn tables_bound_every_pairing(
   tracks: [Track],
   expected: [Event],
   observed: [Event],
