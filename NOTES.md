@@ -1,7 +1,7 @@
 # Notes
 
 ## Open questions about the spec
-None.
+- **How far off may an optional event be, and still pair?** The ticket on optional labels says that one that happens is paired "just as today", and today that's up to `2 * unmatched / shift` away. But dropping both now costs just `unmatched`, so beyond half of that gap a pair would break rules 3 and 5. I kept the rules, and as today, a pair has to cost less than dropping both. With a shift of 1 and `unmatched` of 50, a ghost note that's 49 late is paired. One that's 50 to 99 late is now missing (0) and extra (50), and isn't part of the drift. Is that what you want?
 
 ## Rules that must always hold
 Offsets and costs are measured after the stretch and the delay.
@@ -12,17 +12,21 @@ Offsets and costs are measured after the stretch and the delay.
 4. The itemized costs add up exactly to the distance, and each is the price that I set.
 5. No other way of pairing my events costs less than the distance.
 6. The stretch and the delay that were found are ones that I allowed, and no other allowed stretch and delay give a smaller distance.
-7. A full ranking has each stored sequence once, compared with my costs, stretch and delay, and never puts a farther one before a nearer one.
+7. A full ranking has each stored sequence once, compared with my costs, stretch, delay and optional labels, and never puts a farther one before a nearer one.
 8. My call is only refused for the fault that its `Problem` names.
 9. The nearest few are exactly the start of the full ranking, ties included.
 10. With free shifts, no other cheapest pairing at that stretch and delay has a smaller total of offsets, and `:offset_too_large` is only for an offset of the one that's taken.
 11. A call needn't give a stretch. It then takes my times as written, and answers just as a fixed stretch of 1,000,000 does.
+12. A missing event with an optional label costs nothing, and is still listed. An extra event has the usual price, whatever its label.
+13. Naming a label as optional never makes a distance larger.
+14. A call needn't name any optional labels. It then charges for every missing event, and takes no longer for having the choice.
 
 ## Other rules
 - An expected time that doesn't fit in an Int at some allowed stretch is refused, even if that stretch wouldn't win, or the delay would bring the time back. A high that no step lands on isn't an allowed stretch.
 - If several pairings cost the same, the same input always gets the same one, but which one isn't promised. With free shifts, it's one of those that rule 10 allows.
 - Pairs with one label never cross: the earlier expected event, by my own times, gets the earlier observed one.
 - Labels are compared byte for byte, and may be empty.
+- Naming an optional label twice, or one that no expected event has, changes nothing in a comparison.
 - If one stored sequence can't be compared, the whole ranking fails, even if I ask for the nearest 0.
 - With nothing stored, an empty range of delays or of stretches is refused. Otherwise the ranking is empty, whatever the costs are.
 - A printed comparison has no rows for events that were on time, and replaces control characters in labels.
