@@ -37,10 +37,16 @@ internal fn Costs.weights(self) -> Weights {
   Weights { shift: @shift, full_saving: 2 * i128(@unmatched) }
 }
 
+// The weights for one label's events. An optional event costs nothing if it's missing, so pairing
+// it only saves the price of its partner.
+internal fn Weights.for_label(self, is_optional: Bool) -> Weights {
+  if is_optional { Weights { ..self, full_saving: @full_saving / 2 } } else { self }
+}
+
 // One more pair always outweighs the shifts that it takes, since all times, delayed or not, are
-// nearer to each other than this saving. So these weights choose, of the pairings with the most
-// pairs, one whose offsets have the least total.
-internal const nearness = Weights { shift: 1, full_saving: 1 << 66 }
+// nearer to each other than half of this saving. So these weights choose, of the pairings with the
+// most pairs, one whose offsets have the least total.
+internal const nearness = Weights { shift: 1, full_saving: 1 << 67 }
 
 // What to choose a pairing by. With free shifts, all those with the most pairs cost the same.
 internal fn Costs.pairing_weights(self) -> Weights {

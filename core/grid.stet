@@ -12,7 +12,7 @@ pub spec fn grid_of(track: Track, weights: Weights, delay: Int) -> Grid {
   Grid {
     rows: places(track.expected, delay, weights.shift),
     columns: places(track.observed, 0, weights.shift),
-    full_saving: weights.full_saving,
+    full_saving: weights.for_label(track.is_optional).full_saving,
   }
 }
 

@@ -3,13 +3,25 @@ import random
 import ./costs { Costs }
 import ./tracks { Event }
 
+pub fn cost_if_missing(event: Event, costs: Costs, optional: [Text]) -> Int {
+  if optional.has(event.label) { 0 } else { costs.unmatched }
+}
+
 // Tries every way of pairing the events, in whatever order they're given.
-pub fn cheapest_of_all(expected: [Event], observed: [Event], costs: Costs, delay: Int) -> i128 {
+pub fn cheapest_of_all(
+  expected: [Event],
+  observed: [Event],
+  costs: Costs,
+  delay: Int,
+  optional: [Text] = [],
+) -> i128 {
   first = expected.first() else return i128(observed.size) * costs.unmatched
-  var best = cheapest_of_all(expected[1..], observed, costs, delay) + costs.unmatched
+  var best = cheapest_of_all(expected[1..], observed, costs, delay, optional)
+    + cost_if_missing(first, costs, optional)
   for at, partner in observed {
     if partner.label != first.label { continue }
-    rest = cheapest_of_all(expected[1..], observed[..at] + observed[at + 1..], costs, delay)
+    rest =
+      cheapest_of_all(expected[1..], observed[..at] + observed[at + 1..], costs, delay, optional)
     best = min(best, rest + (i128(partner.time) - first.time - delay).abs() * costs.shift)
   }
 
@@ -30,13 +42,20 @@ pub fn all_pairings(expected: [Event], observed: [Event], delay: Int) -> List<Li
 }
 
 // Victor and Purpura's table, over the events in order of label and then time.
-pub fn textbook(expected: [Event], observed: [Event], costs: Costs, delay: Int) -> Int {
+pub fn textbook(
+  expected: [Event],
+  observed: [Event],
+  costs: Costs,
+  delay: Int,
+  optional: [Text] = [],
+) -> Int {
   columns = observed.sorted_by(event => (event.label[..], event.time))
   var above = List.filled_by(columns.size + 1, j => j * costs.unmatched)
   for event in expected.sorted_by(event => (event.label[..], event.time)) {
-    var row: List<Int> = [above[0] + costs.unmatched]
+    missed = cost_if_missing(event, costs, optional)
+    var row: List<Int> = [above[0] + missed]
     for j, partner in columns {
-      dropped = min(above[j + 1], row[j]) + costs.unmatched
+      dropped = min(above[j + 1] + missed, row[j] + costs.unmatched)
       shifted = above[j] + (partner.time - event.time - delay).abs() * costs.shift
       row.push(if event.label == partner.label { min(dropped, shifted) } else { dropped })
     }
@@ -77,6 +96,11 @@ pub fn scatter(edit rng: random.Rng, most: Int, span: Int, labels: Int) -> List<
 
 pub fn some_costs(edit rng: random.Rng) -> Costs {
   Costs { shift: rng.below(5), unmatched: 1 + rng.below([3, 20, 300][rng.below(3)]) }
+}
+
+// Up to three of the labels that `scatter` can give. One may be named twice.
+pub fn some_labels(edit rng: random.Rng) -> List<Text> {
+  List.filled_by(rng.below(4), _ => "{rng.below(3)}")
 }
 
 // Near an end of Int's range, near 0 or halfway to an end, so that sums and differences overflow.

@@ -32,21 +32,23 @@ type Side {
   has_gained: List<Bool> = [],  // Which events took an offer. If it's empty, that isn't recorded.
 }
 
-// The saving of the cheapest pairing, when `delay` is added to each expected time.
-pub fn best_saving(track: Track, weights: Weights, delay: Int) -> i128 {
+// The saving of the cheapest pairing, when `delay` is added to each expected time. The weights are
+// the usual ones, for a label that isn't optional.
+pub fn best_saving(track: Track, usual: Weights, delay: Int) -> i128 {
   proved require track.is_sorted()
-  claim result == grid_of(track, weights, delay).best_of_all()
+  claim result == grid_of(track, usual, delay).best_of_all()
 
   var expected = Side { line: Timeline { marks: track.expected, delay, wins_ties: true } }
   var observed = Side { line: Timeline { marks: track.observed, delay: 0, wins_ties: false } }
-  sweep(edit expected, edit observed, weights)
+  sweep(edit expected, edit observed, usual.for_label(track.is_optional))
 }
 
 // The cheapest pairing itself, with its last step first.
-pub fn best_steps(track: Track, weights: Weights, delay: Int) -> List<Step> {
+pub fn best_steps(track: Track, usual: Weights, delay: Int) -> List<Step> {
   proved require track.is_sorted()
-  claim is_best_walk(result, grid_of(track, weights, delay), 0, 0)
+  claim is_best_walk(result, grid_of(track, usual, delay), 0, 0)
 
+  weights = usual.for_label(track.is_optional)
   var expected = Side { line: Timeline { marks: track.expected, delay, wins_ties: true } }
   var observed = Side { line: Timeline { marks: track.observed, delay: 0, wins_ties: false } }
   expected.has_gained = List.filled(track.expected.size, false)
@@ -57,7 +59,7 @@ pub fn best_steps(track: Track, weights: Weights, delay: Int) -> List<Step> {
   while expected.next + observed.next > 0 {
     // The steps so far can finish a cheapest pairing of the events that are left.
     invariant expected.can_retreat(observed, weights) and observed.can_retreat(expected, weights)
-    invariant is_best_walk(steps, grid_of(track, weights, delay), expected.next, observed.next)
+    invariant is_best_walk(steps, grid_of(track, usual, delay), expected.next, observed.next)
     decreases expected.next + observed.next
 
     proof sides_agree(expected.line, observed.line, weights)

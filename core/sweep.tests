@@ -1,6 +1,8 @@
 import random
 import ./costs { Costs }
-import ./model { cheapest_of_all, scatter, some_costs, taps, taps_of_bits, textbook }
+import ./model {
+  cheapest_of_all, cost_if_missing, scatter, some_costs, some_labels, taps, taps_of_bits, textbook,
+}
 import ./tracks { Event, split }
 
 // Returns the times of a side's paired marks. `passing_other` is the step that leaves it alone.
@@ -11,18 +13,24 @@ fn paired_times(marks: [Mark], steps: [Step], passing_other: Step) -> List<Int> 
 }
 
 // Prices the sweep's choice, and checks that each pair saves something and the savings agree.
-fn swept_distance(expected: [Event], observed: [Event], costs: Costs, delay: Int) -> Int {
-  var distance = (expected.size + observed.size) * costs.unmatched
-  for track in split(expected, observed) {
+fn swept_distance(
+  expected: [Event],
+  observed: [Event],
+  costs: Costs,
+  delay: Int,
+  optional: [Text] = [],
+) -> Int {
+  var distance =
+    expected.sum(event => cost_if_missing(event, costs, optional)) + observed.size * costs.unmatched
+  for track in split(expected, observed, optional) {
     steps = best_steps(track, costs.weights(), delay)
     due = paired_times(track.expected, steps, :extra)
     seen = paired_times(track.observed, steps, :missing)
     expect due.size == seen.size
 
-    savings = List.filled_by(
-      due.size,
-      k => 2 * costs.unmatched - (seen[k] - due[k] - delay).abs() * costs.shift,
-    )
+    dropping_both = costs.unmatched * if optional.has(track.label) { 1 } else { 2 }
+    savings =
+      List.filled_by(due.size, k => dropping_both - (seen[k] - due[k] - delay).abs() * costs.shift)
     expect savings.all(saving => saving > 0)
     expect savings.sum() == best_saving(track, costs.weights(), delay)
     distance -= savings.sum()
@@ -33,6 +41,11 @@ fn swept_distance(expected: [Event], observed: [Event], costs: Costs, delay: Int
 
 test "the nearest two events are parted if that lets all four pair" {
   expect swept_distance(taps([0, 10]), taps([9, 19]), Costs { shift: 1, unmatched: 9 }, 0) == 18
+}
+
+test "the nearest two stay together if the label is optional, since a second pair saves too little" {
+  costs = Costs { shift: 1, unmatched: 12 }
+  expect swept_distance(taps([0, 10]), taps([9, 19]), costs, 0, ["tap"]) == 13
 }
 
 test "a nearer event takes the place of an earlier one" {
@@ -56,8 +69,10 @@ test "no pairing of a few events is cheaper" (seed: Int) {
   observed = scatter(edit rng, 5, 20, 2)
   costs = some_costs(edit rng)
   delay = rng.below(11) - 5
-  expect swept_distance(expected, observed, costs, delay)
-    == cheapest_of_all(expected, observed, costs, delay)
+  for optional in [[], some_labels(edit rng)] {
+    expect swept_distance(expected, observed, costs, delay, optional)
+      == cheapest_of_all(expected, observed, costs, delay, optional)
+  }
 }
 
 test "longer sequences, crowded or sparse, get the textbook's distance" (seed: Int) {
@@ -68,6 +83,8 @@ test "longer sequences, crowded or sparse, get the textbook's distance" (seed: I
   observed = scatter(edit rng, 80, span, labels)
   costs = some_costs(edit rng)
   delay = rng.below(span) - span / 2
-  expect swept_distance(expected, observed, costs, delay)
-    == textbook(expected, observed, costs, delay)
+  for optional in [[], some_labels(edit rng)] {
+    expect swept_distance(expected, observed, costs, delay, optional)
+      == textbook(expected, observed, costs, delay, optional)
+  }
 }

@@ -8,14 +8,17 @@ pub data Event { label: Text, time: Int }
 pub data Mark { time: Int, index: Size }
 
 // The events of both sequences that have one label. Each list is in order of time.
-pub data Track { label: Text, expected: List<Mark>, observed: List<Mark> }
+pub data Track { label: Text, is_optional: Bool, expected: List<Mark>, observed: List<Mark> }
 
-pub fn split(expected: [Event], observed: [Event]) -> List<Track> {
+// The tracks whose labels are in `optional` are marked as optional.
+pub fn split(expected: [Event], observed: [Event], optional: [Text] = []) -> List<Track> {
   claim are_tracks_of(result, expected, observed)
   claim every track in result { track.is_sorted() }
-  claim have_distinct_labels(result)
+  claim have_distinct_labels(result) and are_marked_by(result, optional)
 
-  var tracks = group_by_label(expected, observed).values()
+  var by_label = group_by_label(expected, observed)
+  mark_optional(edit by_label, optional)
+  var tracks = by_label.values()
   for at in 0..tracks.size { tracks[at].sort() }
 
   tracks
@@ -65,7 +68,16 @@ fn group_by_label(expected: [Event], observed: [Event]) -> Map<Text, Track> {
   tracks
 }
 
-fn Track.new(label: Str) -> Track { Track { label, expected: [], observed: [] } }
+// Searching the list for each track's label would be slow if there were many of both.
+fn mark_optional(edit tracks: Map<Text, Track>, optional: [Text]) {
+  for label in optional {
+    if edit tracks.get(label) is some(track) { track.is_optional = true }
+  }
+}
+
+fn Track.new(label: Str) -> Track {
+  Track { label, is_optional: false, expected: [], observed: [] }
+}
 
 pub fn Track.can_pair(self) -> Bool { not @expected.is_empty() and not @observed.is_empty() }
 
@@ -101,6 +113,10 @@ pub spec fn have_distinct_labels(tracks: [Track]) -> Bool {
   every j in 0..tracks.size {
     every i in 0..j { tracks[i].label != tracks[j].label }
   }
+}
+
+pub spec fn are_marked_by(tracks: [Track], optional: [Text]) -> Bool {
+  every track in tracks { track.is_optional == optional.has(track.label) }
 }
 
 pub spec fn event_count(tracks: [Track]) -> Int {

@@ -7,4 +7,10 @@ test "each label gets a track in order of time, and ties keep the caller's order
   expect tracks.map(track => track.observed.map(mark => mark.time)) == [[], [6], [1]]
 }
 
+test "just the tracks whose labels are named are optional" {
+  events = ["a", "b", "A", ""].map(label => Event { label, time: 0 })
+  tracks = split(events, [], ["a", "c", "", "a"])
+  expect tracks.map(track => track.is_optional) == [true, false, false, true]
+}
+
 expect split([], []).is_empty()
