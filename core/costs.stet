@@ -10,27 +10,8 @@ pub type UnmatchedCost = Int where it >= 1
 // `shift / unmatched`.
 pub data Costs { shift: ShiftCost, unmatched: UnmatchedCost }
 
-// What's saved by pairing two events that coincide, in place of dropping both.
-internal fn Costs.full_saving(self) -> Int { 2 * @unmatched }
-
-// The widest gap over which a pair still saves something. Free shifts have no such limit.
-internal fn Costs.reach(self) -> Int {
-  require @shift > 0
-  claim result * @shift < 2 * @unmatched <= (result + 1) * @shift
-
-  (@full_saving() - 1) / @shift
-}
-
-// What's saved by pairing two events that are this far apart. It's 0 if they aren't worth pairing.
-internal fn Costs.saving_at(self, gap: i128) -> Int {
-  require gap >= 0
-  claim result == max(2 * @unmatched - @shift * gap, 0)
-
-  Int(@weights().saving_after(@full_saving(), gap))
-}
-
-// What a sweep goes by: a pair saves `full_saving`, less `shift` for each unit of time between its
-// events. Unlike with Costs, the saving can be more than the widest gap.
+// What a sweep or a survey goes by: a pair saves `full_saving`, less `shift` for each unit of time
+// between its events. Unlike with Costs, the saving can be more than the widest gap.
 pub data Weights { shift: ShiftCost, full_saving: i128 }
 
 internal fn Costs.weights(self) -> Weights {
@@ -61,4 +42,20 @@ internal fn Weights.saving_after(self, saving: i128, gap: i128) -> i128 {
   if @shift == 0 { return saving }
   if gap >= saving { return 0 }  // This keeps the product below from overflowing.
   max(saving - gap * @shift, 0)
+}
+
+// The widest gap over which a pair still saves something. Free shifts have no such limit.
+internal fn Weights.reach(self) -> Int {
+  require @shift > 0, @full_saving > 0
+  claim result * @shift < @full_saving <= (result + 1) * @shift
+
+  (Int(@full_saving) - 1) / @shift
+}
+
+// What's saved by pairing two events that are this far apart. It's 0 if they aren't worth pairing.
+internal fn Weights.saving_at(self, gap: i128) -> Int {
+  require gap >= 0
+  claim result == max(@full_saving - @shift * gap, 0)
+
+  Int(@saving_after(Int(@full_saving), gap))
 }

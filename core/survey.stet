@@ -5,7 +5,7 @@
 
 part proofs/ceilings, proofs/survey, proofs/tents
 
-import ./costs { Costs }
+import ./costs { Costs, Weights }
 import ./tracks { Mark, Track, is_ascending }
 
 // The delays from `low` to `high`, both included. None of them saves more than `ceiling`, or makes
@@ -19,13 +19,13 @@ pub data Peak { delay: Int, ceiling: Int }
 type Tent { from: Int, top: Int, to: Int, height: Int }
 
 // A track's times, in order. A chooser coincides with a partner at the delay `partner - chooser`.
-type Lane { choosers: List<Int>, partners: List<Int> }
+type Lane { choosers: List<Int>, partners: List<Int>, is_optional: Bool }
   claim is_ascending(@choosers) and is_ascending(@partners)
 
 // One of a lane's choosers. `reach` is the widest gap over which a pair saves something.
-type Chooser { time: Int, partners: [Int], costs: Costs, reach: Int }
+type Chooser { time: Int, partners: [Int], weights: Weights, reach: Int }
   claim is_ascending(@partners)
-  claim @reach * @costs.shift < 2 * @costs.unmatched <= (@reach + 1) * @costs.shift
+  claim @reach * @weights.shift < @weights.full_saving <= (@reach + 1) * @weights.shift
 
 pub type Survey { lanes: List<Lane>, costs: Costs }
 
@@ -40,12 +40,19 @@ fn Lane.new(track: Track) -> Lane {
   proved require track.is_sorted()
   claim result.is_of(track)
 
+  is_optional = track.is_optional
   if track.expected.size <= track.observed.size {
-    Lane { choosers: times(track.expected), partners: times(track.observed) }
+    Lane { choosers: times(track.expected), partners: times(track.observed), is_optional }
   } else {
-    Lane { choosers: mirrored_times(track.observed), partners: mirrored_times(track.expected) }
+    Lane {
+      choosers: mirrored_times(track.observed),
+      partners: mirrored_times(track.expected),
+      is_optional,
+    }
   }
 }
+
+fn Lane.weights(self, costs: Costs) -> Weights { costs.weights().for_label(@is_optional) }
 
 fn times(marks: [Mark]) -> List<Int> { marks.map(mark => mark.time) }
 
@@ -91,6 +98,8 @@ fn Lane.add_to(self, edit range: Range, low: Int, high: Int, costs: Costs) {
     range.takes_in(old range, self, @choosers.size, costs, delay)
   }
 
+  weights = @weights(costs)
+
   // The partners from `start` to before `end` are those that a chooser can coincide with.
   var start = 0, end = 0
   for at, chooser in @choosers {
@@ -117,10 +126,13 @@ fn Lane.add_to(self, edit range: Range, low: Int, high: Int, costs: Costs) {
       if @partners.get(start - 1) is some(before) { gap = min(gap, from - before) }
     }
 
-    saving = costs.saving_at(gap)
+    saving = weights.saving_at(gap)
 
     // No delay in the range brings this chooser nearer to a partner than `gap`.
-    prove every delay in low..=high { nearest_saving(@partners, chooser + delay, costs) <= saving }
+    prove every delay in low..=high {
+      nearest_saving(@partners, chooser + delay, weights) <= saving
+    }
+
     range.ceiling += saving
     range.most_pairs += Int(saving > 0)
   }
@@ -161,13 +173,14 @@ fn Lane.add_tents(self, edit tents: List<Tent>, low: Int, high: Int, costs: Cost
       tents,
       old tents,
       delay,
-      costs,
+      costs.shift,
       @ceiling(@choosers.size, costs, delay),
       @coincides(delay),
     )
   }
 
-  reach = costs.reach()
+  weights = @weights(costs)
+  reach = weights.reach()
   var start = 0
   for at, chooser in @choosers {
     invariant if at < @choosers.size and start > 0 { @partners[start - 1] < @choosers[at] + low }
@@ -176,14 +189,14 @@ fn Lane.add_tents(self, edit tents: List<Tent>, low: Int, high: Int, costs: Cost
         tents,
         old tents,
         delay,
-        costs,
+        costs.shift,
         @ceiling(at, costs, delay),
         @coincides_among(at, delay),
       )
     }
 
     start = first_not_before(@partners, start, i128(chooser) + low)
-    Chooser { time: chooser, partners: @partners, costs, reach }.add_tents(
+    Chooser { time: chooser, partners: @partners, weights, reach }.add_tents(
       edit tents,
       start,
       low,
@@ -219,7 +232,7 @@ inline fn Chooser.add_tents(self, edit tents: List<Tent>, start: Int, low: Int, 
     if from > to { continue }
 
     top = delay.clamp(from, to)
-    height = @costs.saving_at((top - delay).abs())
+    height = @weights.saving_at((top - delay).abs())
     tent = Tent { from: Int(from), top: Int(top), to: Int(to), height }
     proof tent_covers_its_delays(self, tents, old tents, low, high, at, tent)
     tents.push(tent)

@@ -83,7 +83,7 @@ proof fn lane_matches_grid(lane: Lane, track: Track, costs: Costs, delay: Int, i
   spec chooser = lane.choosers[lane_index(track, lane.choosers.size, i)]
   spec partner = lane.partners[lane_index(track, lane.partners.size, j)]
   claim chooser_grid(track, costs, delay).pair_saving(i, j)
-    == saving_between(partner, chooser + delay, costs)
+    == saving_between(partner, chooser + delay, lane.weights(costs))
 
   if track.expected.size <= track.observed.size {
     prove partner - chooser == track.observed[j].time - track.expected[i].time
@@ -126,14 +126,19 @@ spec fn row_caps(lane: Lane, track: Track, costs: Costs, delay: Int) -> List<Int
   spec size = lane.choosers.size
   claim result.size == size
   claim every i in 0..size {
-    result[i]
-      == nearest_saving(lane.partners, lane.choosers[lane_index(track, size, i)] + delay, costs)
+    result[i] == nearest_saving(
+      lane.partners,
+      lane.choosers[lane_index(track, size, i)] + delay,
+      lane.weights(costs),
+    )
   }
 
   claim result.sum() == lane.ceiling(size, costs, delay)
   claim result.count(cap => cap > 0) == lane.most_pairs(size, costs, delay)
 
-  caps = lane.choosers.map(chooser => nearest_saving(lane.partners, chooser + delay, costs))
+  caps = lane.choosers.map(
+    chooser => nearest_saving(lane.partners, chooser + delay, lane.weights(costs))
+  )
   prove every few in 0..=size { caps[..few].sum() == lane.ceiling(few, costs, delay) }
   prove every few in 0..=size {
     caps[..few].count(cap => cap > 0) == lane.most_pairs(few, costs, delay)

@@ -2,20 +2,23 @@
 
 part of survey
 
-spec fn saving_between(a: Int, b: Int, costs: Costs) -> Int {
-  2 * costs.unmatched - max(a - b, b - a) * costs.shift
+spec fn saving_between(a: Int, b: Int, weights: Weights) -> Int {
+  weights.full_saving - max(a - b, b - a) * weights.shift
 }
 
 // What a chooser at this time saves by taking its nearest partner, if that's worth doing.
-spec fn nearest_saving(partners: [Int], time: Int, costs: Costs) -> Int {
+spec fn nearest_saving(partners: [Int], time: Int, weights: Weights) -> Int {
   opaque
 
   claim result >= 0
-  claim every partner in partners { saving_between(partner, time, costs) <= result }
-  claim result == 0 or any partner in partners { saving_between(partner, time, costs) == result }
+  claim every partner in partners { saving_between(partner, time, weights) <= result }
+  claim result == 0 or any partner in partners { saving_between(partner, time, weights) == result }
 
   last = partners.last() else return 0
-  max(nearest_saving(partners[..partners.size - 1], time, costs), saving_between(last, time, costs))
+  max(
+    nearest_saving(partners[..partners.size - 1], time, weights),
+    saving_between(last, time, weights),
+  )
 }
 
 spec fn has_partner_at(partners: [Int], time: Int) -> Bool {
@@ -23,6 +26,7 @@ spec fn has_partner_at(partners: [Int], time: Int) -> Bool {
 }
 
 spec fn Lane.is_of(self, track: Track) -> Bool {
+  if @is_optional != track.is_optional { return false }
   if track.expected.size <= track.observed.size {
     are_times_of(@choosers, track.expected) and are_times_of(@partners, track.observed)
   } else {
@@ -51,7 +55,7 @@ spec fn Lane.ceiling(self, few: Int, costs: Costs, delay: Int) -> Int {
   claim result >= 0
 
   chooser = @choosers.get(few - 1) else return 0
-  @ceiling(few - 1, costs, delay) + nearest_saving(@partners, chooser + delay, costs)
+  @ceiling(few - 1, costs, delay) + nearest_saving(@partners, chooser + delay, @weights(costs))
 }
 
 spec fn Lane.most_pairs(self, few: Int, costs: Costs, delay: Int) -> Int {
@@ -59,7 +63,8 @@ spec fn Lane.most_pairs(self, few: Int, costs: Costs, delay: Int) -> Int {
   claim result >= 0
 
   chooser = @choosers.get(few - 1) else return 0
-  @most_pairs(few - 1, costs, delay) + Int(nearest_saving(@partners, chooser + delay, costs) > 0)
+  @most_pairs(few - 1, costs, delay)
+    + Int(nearest_saving(@partners, chooser + delay, @weights(costs)) > 0)
 }
 
 spec fn ceiling_of(lanes: [Lane], costs: Costs, delay: Int) -> Int {

@@ -23,17 +23,17 @@ spec fn has_grown(
   tents: [Tent],
   earlier: [Tent],
   delay: Int,
-  costs: Costs,
+  slope: Int,
   rise: Int,
   needs_top: Bool,
 ) -> Bool {
-  height_at(tents, delay, costs.shift) >= height_at(earlier, delay, costs.shift) + rise
+  height_at(tents, delay, slope) >= height_at(earlier, delay, slope) + rise
     and (has_top_at(tents, delay) or not (needs_top or has_top_at(earlier, delay)))
 }
 
 spec fn Chooser.is_covered(self, tents: [Tent], earlier: [Tent], delay: Int) -> Bool {
-  saving = nearest_saving(@partners, @time + delay, @costs)
-  has_grown(tents, earlier, delay, @costs, saving, has_partner_at(@partners, @time + delay))
+  saving = nearest_saving(@partners, @time + delay, @weights)
+  has_grown(tents, earlier, delay, @weights.shift, saving, has_partner_at(@partners, @time + delay))
 }
 
 spec fn Chooser.covers_below(
@@ -50,7 +50,7 @@ spec fn Chooser.covers_below(
     if delay < end {
       @is_covered(tents, earlier, delay)
     } else {
-      has_grown(tents, earlier, delay, @costs, 0, false)
+      has_grown(tents, earlier, delay, @weights.shift, 0, false)
     }
   }
 }
@@ -92,15 +92,15 @@ spec fn Chooser.is_tent_for(self, at: Int, tent: Tent) -> Bool {
     and (at + 1 == @partners.size
       or (partner < @partners[at + 1] and 2 * (@time + tent.to) <= partner + @partners[at + 1]))
     and tent.top == max(tent.from, min(center, tent.to))
-    and tent.height >= saving_between(center, tent.top, @costs)
+    and tent.height >= saving_between(center, tent.top, @weights)
 }
 
 proof fn tent_is_high_enough(chooser: Chooser, at: Int, tent: Tent, delay: Int) {
   require chooser.is_tent_for(at, tent), tent.from <= delay <= tent.to
 
   spec time = chooser.time + delay
-  claim tent.height_at(delay, chooser.costs.shift)
-    >= nearest_saving(chooser.partners, time, chooser.costs)
+  claim tent.height_at(delay, chooser.weights.shift)
+    >= nearest_saving(chooser.partners, time, chooser.weights)
   claim if has_partner_at(chooser.partners, time) { tent.top == delay }
 }
 
