@@ -104,13 +104,15 @@ pub spec fn is_caused(
 
 // Finds the cheapest way to turn the expected events into the observed ones. The events can be in
 // any order, and several can share a time. The stretch comes before the delay, and searches for
-// the two are made together.
+// the two are made together. An expected event whose label is in `optional` costs nothing if it's
+// missing.
 pub fn compare(
   expected: [Event],
   observed: [Event],
   costs: Costs,
   delay: Delay = :fixed(0),
   stretch: Stretch = :fixed(1_000_000),
+  optional: [Text] = [],
 ) -> Comparison fails Problem {
   // Every event is paired once or listed once as unmatched, and none is made up.
   claim if succeeds {
@@ -219,7 +221,7 @@ pub fn compare(
   _ = (expected.size + observed.size).checked_mul(costs.unmatched) else fail Problem.costs_too_large
 
   (low, high) = delay.checked_bounds()
-  var by_label = split(expected, observed)
+  var by_label = split(expected, observed, optional)
   spec written = by_label
   best = alignment.align(edit by_label, expected, costs, stretch, low, high)
   proof tempo.stretching_keeps_tracks(written, expected, observed, best.stretch)

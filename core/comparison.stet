@@ -140,7 +140,8 @@ pub fn itemize(
   comparison.missing.sort_by(event => (event.time, event.index))
   comparison.extra.sort_by(event => (event.time, event.index))
   comparison.distance = comparison.pairs.sum(pair => pair.cost)
-    + (comparison.missing.size + comparison.extra.size) * costs.unmatched
+    + comparison.missing.sum(event => event.cost)
+    + comparison.extra.size * costs.unmatched
   proof earliest_is_listed_first(comparison, expected, observed)
   comparison
 }
@@ -206,13 +207,12 @@ fn Comparison.add_track(edit self, track: Track, expected: [Event], observed: Pr
 
     match step {
       :missing => {
-        @missing.push(
-          Unmatched.new(track.label, as_given(track.expected[i], expected, @stretch), @costs)
-        )
+        given = as_given(track.expected[i], expected, @stretch)
+        @missing.push(Unmatched.new(track.label, given, @costs.if_missing(track.is_optional)))
         i += 1
       }
       :extra => {
-        @extra.push(Unmatched.new(track.label, track.observed[j], @costs))
+        @extra.push(Unmatched.new(track.label, track.observed[j], @costs.unmatched))
         j += 1
       }
       :pair => {
@@ -234,8 +234,8 @@ fn as_given(mark: Mark, expected: [Event], stretch: Millionths) -> Mark {
   if stretch == as_written { mark } else { Mark { ..mark, time: expected[mark.index].time } }
 }
 
-fn Unmatched.new(label: Str, mark: Mark, costs: Costs) -> Unmatched {
-  Unmatched { label, index: mark.index, time: mark.time, cost: costs.unmatched }
+fn Unmatched.new(label: Str, mark: Mark, cost: Int) -> Unmatched {
+  Unmatched { label, index: mark.index, time: mark.time, cost }
 }
 
 fn Pair.new(label: Str, expected: Mark, observed: Mark, costs: Costs, due: i128) -> Pair {

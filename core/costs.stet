@@ -10,6 +10,11 @@ pub type UnmatchedCost = Int where it >= 1
 // `shift / unmatched`.
 pub data Costs { shift: ShiftCost, unmatched: UnmatchedCost }
 
+// What an expected event costs if it has no partner. An extra one always costs `unmatched`.
+internal fn Costs.if_missing(self, is_optional: Bool) -> Int {
+  if is_optional { 0 } else { @unmatched }
+}
+
 // What a sweep or a survey goes by: a pair saves `full_saving`, less `shift` for each unit of time
 // between its events. Unlike with Costs, the saving can be more than the widest gap.
 pub data Weights { shift: ShiftCost, full_saving: i128 }
