@@ -260,7 +260,7 @@ pub type Count = Int where it >= 0
 // Compares each stored sequence, as the expected events, with the observed ones, and lists them
 // from nearest to farthest. Ties keep their stored order. A search finds each sequence its own
 // stretch and delay. Only the first `nearest` entries are kept, so that memory needn't grow with
-// the number stored. Left out, that's all of them.
+// the number stored. Left out, that's all of them. The optional labels apply to every sequence.
 pub fn rank(
   stored: [Sequence],
   observed: [Event],
@@ -268,6 +268,7 @@ pub fn rank(
   delay: Delay = :fixed(0),
   nearest: Count = Int.max_value(),
   stretch: Stretch = :fixed(1_000_000),
+  optional: [Text] = [],
 ) -> List<Ranked> fails Problem {
   claim if succeeds { result.size == min(nearest, stored.size) }
 
@@ -279,7 +280,7 @@ pub fn rank(
   // Every stored sequence can be compared, and is only left out if `nearest` others come before it.
   claim if succeeds {
     every i in 0..stored.size {
-      compare(stored[i].events, observed, costs, delay, stretch) returns found
+      compare(stored[i].events, observed, costs, delay, stretch, optional) returns found
         and keeps_or_beats(result, nearest, i, found.distance)
     }
   }
@@ -292,7 +293,7 @@ pub fn rank(
   // Each comparison is the one that `compare` gives, so all of its claims hold here too.
   claim if succeeds {
     every entry in result {
-      compare(stored[entry.index].events, observed, costs, delay, stretch) returns found
+      compare(stored[entry.index].events, observed, costs, delay, stretch, optional) returns found
         and entry.comparison == found
     }
   }
@@ -340,7 +341,7 @@ pub fn rank(
     }
 
     invariant every entry in ranking {
-      compare(stored[entry.index].events, observed, costs, delay, stretch) returns found
+      compare(stored[entry.index].events, observed, costs, delay, stretch, optional) returns found
         and entry.comparison == found
     }
 
@@ -349,11 +350,11 @@ pub fn rank(
     }
 
     invariant every i in 0..index {
-      compare(stored[i].events, observed, costs, delay, stretch) returns found
+      compare(stored[i].events, observed, costs, delay, stretch, optional) returns found
         and keeps_or_beats(ranking, nearest, i, found.distance)
     }
 
-    comparison = compare(sequence.events, observed, costs, delay, stretch)
+    comparison = compare(sequence.events, observed, costs, delay, stretch, optional)
     ranking.push(Ranked { index, name: sequence.name, comparison })
 
     // Waiting for twice the count spreads the cost of a sort over many entries.

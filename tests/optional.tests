@@ -1,4 +1,4 @@
-import cadence { Costs, Delay, Event, Stretch, Unmatched, compare }
+import cadence { Costs, Delay, Event, Ranked, Sequence, Stretch, Unmatched, compare, rank }
 import random
 import ../core/model {
   cheapest_of_all, cost_if_missing, far_events, far_time, scatter, some_costs, some_labels,
@@ -171,4 +171,46 @@ test "with free shifts, optional labels change no pair and no refusal" (seed: In
   }
 
   expect compare(expected, observed, free, delay, optional: optional).pairs == usual.pairs
+}
+
+fn places(ranking: [Ranked]) -> List<(Text, Int, Int)> {
+  ranking.map(entry => (entry.name, entry.comparison.distance, entry.comparison.delay))
+}
+
+test "a rhythm that's played without its ghost notes ranks first" {
+  stored = [
+    Sequence { name: "march", events: [kick(0), snare(500), kick(1000), snare(1540)] },
+    Sequence { name: "shuffle", events: bar + [kick(1000), ghost(1250), snare(1500)] },
+  ]
+
+  played = [kick(3000), snare(3500), kick(4000), snare(4500)]
+  expect places(rank(stored, played, costs, :best, optional: ghosts))
+    == [("shuffle", 0, 3000), ("march", 40, 3000)]
+  expect places(rank(stored, played, costs, :best, nearest: 1, optional: ghosts))
+    == [("shuffle", 0, 3000)]
+  expect places(rank(stored, played, costs, :best)) == [("march", 40, 3000), ("shuffle", 150, 3000)]
+}
+
+test "one list of optional labels applies to every stored sequence, and to the nearest few" (
+  seed: Int,
+) {
+  var rng = random.new(seed)
+  stored =
+    List.filled_by(rng.below(8), k => Sequence { name: "{k}", events: scatter(edit rng, 4, 9, 3) })
+  observed = scatter(edit rng, 4, 9, 3)
+  prices = some_costs(edit rng)
+  optional = some_labels(edit rng)
+  stretch = Stretch.best_between(500_000, 1_500_000, 500_000)
+  full = rank(stored, observed, prices, :best, stretch: stretch, optional: optional)
+  expect full.size == stored.size
+  expect full.is_sorted_by(entry => (entry.comparison.distance, entry.index))
+  for entry in full {
+    expect entry.comparison
+      == compare(stored[entry.index].events, observed, prices, :best, stretch, optional)
+  }
+
+  for count in 0..=stored.size + 1 {
+    expect rank(stored, observed, prices, :best, count, stretch, optional)
+      == full.first_items(count)
+  }
 }
