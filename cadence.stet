@@ -112,7 +112,7 @@ pub fn compare(
   costs: Costs,
   delay: Delay = :fixed(0),
   stretch: Stretch = :fixed(1_000_000),
-  optional: [Text] = [],
+  optional: [Str] = [],
 ) -> Comparison fails Problem {
   // Every event is paired once or listed once as unmatched, and none is made up.
   claim if succeeds {
@@ -268,7 +268,7 @@ pub fn rank(
   delay: Delay = :fixed(0),
   nearest: Count = Int.max_value(),
   stretch: Stretch = :fixed(1_000_000),
-  optional: [Text] = [],
+  optional: [Str] = [],
 ) -> List<Ranked> fails Problem {
   claim if succeeds { result.size == min(nearest, stored.size) }
 

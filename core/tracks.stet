@@ -11,7 +11,7 @@ pub data Mark { time: Int, index: Size }
 pub data Track { label: Text, is_optional: Bool, expected: List<Mark>, observed: List<Mark> }
 
 // The tracks whose labels are in `optional` are marked as optional.
-pub fn split(expected: [Event], observed: [Event], optional: [Text] = []) -> List<Track> {
+pub fn split(expected: [Event], observed: [Event], optional: [Str] = []) -> List<Track> {
   claim are_tracks_of(result, expected, observed)
   claim every track in result { track.is_sorted() }
   claim have_distinct_labels(result) and are_marked_by(result, optional)
@@ -69,7 +69,7 @@ fn group_by_label(expected: [Event], observed: [Event]) -> Map<Text, Track> {
 }
 
 // Searching the list for each track's label would be slow if there were many of both.
-fn mark_optional(edit tracks: Map<Text, Track>, optional: [Text]) {
+fn mark_optional(edit tracks: Map<Text, Track>, optional: [Str]) {
   for label in optional {
     if edit tracks.get(label) is some(track) { track.is_optional = true }
   }
@@ -115,7 +115,7 @@ pub spec fn have_distinct_labels(tracks: [Track]) -> Bool {
   }
 }
 
-pub spec fn are_marked_by(tracks: [Track], optional: [Text]) -> Bool {
+pub spec fn are_marked_by(tracks: [Track], optional: [Str]) -> Bool {
   every track in tracks { track.is_optional == optional.has(track.label) }
 }
 

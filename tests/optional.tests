@@ -7,7 +7,7 @@ import ../core/model {
 
 const costs = Costs { shift: 1, unmatched: 50 }
 const free = Costs { shift: 0, unmatched: 50 }
-const ghosts: List<Text> = ["ghost"]
+const ghosts = ["ghost"]
 const bar = [kick(0), ghost(250), snare(500), ghost(750)]
 
 fn kick(time: Int) -> Event { Event { label: "kick", time } }
@@ -92,7 +92,8 @@ test "labels are compared byte for byte, and repeated or unknown ones make no di
 }
 
 test "several labels can be optional" {
-  found = compare(bar, [kick(0)], costs, optional: ["ghost", "snare"])
+  labels = ["ghost", "snare"]
+  found = compare(bar, [kick(0)], costs, optional: labels)
   expect found.distance == 0 and found.missing.size == 3
 }
 
