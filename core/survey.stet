@@ -52,7 +52,11 @@ fn Lane.new(track: Track) -> Lane {
   }
 }
 
-fn Lane.weights(self, costs: Costs) -> Weights { costs.weights().for_label(@is_optional) }
+// Adding these as Ints spares the loops below from checking that each chooser's saving fits in one.
+fn Lane.weights(self, costs: Costs) -> Weights {
+  full_saving = costs.if_missing(@is_optional) + costs.unmatched
+  Weights { shift: costs.shift, full_saving }
+}
 
 fn times(marks: [Mark]) -> List<Int> { marks.map(mark => mark.time) }
 
