@@ -87,12 +87,49 @@ fn check_stretches() {
   })
 }
 
+// Every other label is optional, and all but a quarter of those events are left out.
+fn check_thin_replay(size: Int, labels: Int, delay: Delay) {
+  expected = recording(size, labels)
+  optional = List.filled_by(labels / 2, k => "{2 * k}")
+  observed = thinned(expected, optional)
+  check("{size} events, {labels} labels, half of them optional, {delay}", () => {
+    found = compare(expected, observed, costs, delay, optional: optional)
+    found.delay == lag and found.distance == 0 and found.missing.size == size - observed.size
+  })
+}
+
+fn thinned(events: [Event], optional: [Text]) -> List<Event> {
+  labels = Set.of(optional)
+  var rng = random.new(4)
+  kept = events.filter(event => not labels.has(event.label) or rng.below(4) == 0)
+  kept.map(event => Event { ..event, time: event.time + lag })
+}
+
+fn check_optional_labels() {
+  check_thin_replay(1_000_000, 2, :fixed(lag))
+  check_thin_replay(200_000, 100_000, :fixed(lag))
+  check_thin_replay(10_000, 2, :best)
+
+  stored = List.filled_by(20, seed => Sequence { name: "{seed}", events: recording(16, 2, seed) })
+  check("ranking 20 rhythms against each of them, without most of their ghost notes", () => {
+    var right = 0
+    for index, rhythm in stored {
+      played = thinned(rhythm.events, ["0"])
+      ranking = rank(stored, played, costs, :best, nearest: 1, optional: ["0"])
+      right += Int(ranking[0].index == index)
+    }
+
+    right == 20
+  })
+}
+
 fn main() {
   check_replay(1_000_000, 1, :fixed(lag))
   check_replay(200_000, 100_000, :fixed(lag))
   check_replay(100_000, 1, :best_between(-60_000, 60_000))
   check_replay(10_000, 1, :best)
   check_stretches()
+  check_optional_labels()
 
   long = recording(1_000_000, 1)
   pattern = long[700_000..700_050].map(event => Event { ..event, time: event.time - 350_000_000 })

@@ -13,9 +13,10 @@ fn time_of(
   observed: [Event],
   prices: Costs = costs,
   delay: Delay = :best,
+  optional: [Str] = [],
 ) -> Duration {
   start = Clock.monotonic()
-  _ = compare(expected, observed, prices, delay)
+  _ = compare(expected, observed, prices, delay, optional: optional)
   Clock.monotonic() - start
 }
 
@@ -27,9 +28,10 @@ fn check_pace(
   plain: Duration,
   prices: Costs = costs,
   delay: Delay = :best,
+  optional: [Str] = [],
 ) {
   for _ in 0..3 {
-    taken = time_of(expected, observed, prices, delay)
+    taken = time_of(expected, observed, prices, delay, optional: optional)
     Console.print("{name}: {taken}, against {plain}")
     if taken <= plain * most_slowdown { return }
   }
@@ -49,6 +51,13 @@ fn check_other_labels() {
   plain = time_of(pattern, recording)
   check_pace("labels that are only observed", pattern, recording + jobs, plain)
   check_pace("labels that are only expected", recording + jobs, pattern, plain)
+}
+
+fn check_optional_labels() {
+  jobs = List.filled_by(100_000, k => Event { label: "job {k}", time: 1000 * k })
+  plain = time_of(jobs, jobs, costs, :fixed(7))
+  labels = jobs.map(job => job.label)
+  check_pace("a long list of optional labels", jobs, jobs, plain, costs, :fixed(7), labels)
 }
 
 // Bursts that are far apart, each with `size` events that fall within `width` of its start.
@@ -117,6 +126,7 @@ fn check_stretch_search() {
 
 fn main() {
   check_other_labels()
+  check_optional_labels()
   check_bursts()
   check_free_shifts()
   check_stretch_search()

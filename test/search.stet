@@ -4,6 +4,7 @@ import random
 
 const rounds = 60
 const span = 2000
+const label_lists: List<List<Text>> = [[], ["0", "tap"]]
 
 // How the observed events are related to the expected ones.
 type Shape = unrelated | replayed | excerpt | periodic
@@ -42,12 +43,15 @@ fn best_of_each(
   costs: Costs,
   low: Int,
   high: Int,
+  optional: [Str],
 ) -> Comparison {
   delays = List.filled_by(high - low + 1, k => low + k)
-  trials = delays.map(delay => (compare(expected, observed, costs, :fixed(delay)).distance, delay))
+  trials = delays.map(
+    delay => (compare(expected, observed, costs, :fixed(delay), optional: optional).distance, delay)
+  )
   (_, best) = trials.min_by(((distance, delay)) => (distance, delay.abs(), -delay))
     else panic("the range is empty")
-  compare(expected, observed, costs, :fixed(best))
+  compare(expected, observed, costs, :fixed(best), optional: optional)
 }
 
 fn main() {
@@ -60,9 +64,11 @@ fn main() {
     to = from + rng.below(span)
     searches = [(Delay.best, -2 * span, 2 * span), (Delay.best_between(from, to), from, to)]
     for (delay, low, high) in searches {
-      if compare(expected, observed, costs, delay)
-          != best_of_each(expected, observed, costs, low, high) {
-        panic("seed {seed} got the wrong answer for {delay}")
+      for optional in label_lists {
+        if compare(expected, observed, costs, delay, optional: optional)
+            != best_of_each(expected, observed, costs, low, high, optional) {
+          panic("seed {seed} got the wrong answer for {delay}, with {optional} optional")
+        }
       }
     }
   }
