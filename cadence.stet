@@ -132,17 +132,25 @@ pub fn compare(
       a = stretched(expected, result.stretch)[pair.expected_index]
       b = observed[pair.observed_index]
       offset = b.time - a.time - result.delay
-      a.label == b.label and max(offset, -offset) * costs.shift < 2 * costs.unmatched
+      dropping_both = if optional.has(a.label) { costs.unmatched } else { 2 * costs.unmatched }
+      a.label == b.label and max(offset, -offset) * costs.shift < dropping_both
     }
   }
 
   // The items have the caller's prices, and add up to the distance.
   claim if succeeds {
-    result.costs == costs and result.is_priced() and result.adds_up()
+    result.costs == costs and result.is_priced_with(optional) and result.adds_up()
+  }
+
+  // A missing event is free just if its label is optional, and an extra one never is.
+  claim if succeeds {
+    (every event in result.missing {
+      (event.cost == 0) == optional.has(expected[event.index].label)
+    }) and (every event in result.extra { event.cost == costs.unmatched })
   }
 
   // Offsets are measured after the delay, and a stretch from the earliest expected event.
-  claim if succeeds { result.is_priced_from(origin_of(expected)) }
+  claim if succeeds { result.has_prices(origin_of(expected), optional) }
 
   // Each list is in order of time, and events at one time are in the caller's order.
   claim if succeeds { result.is_in_order() }
@@ -151,8 +159,14 @@ pub fn compare(
   claim if succeeds {
     every rival: List<Link> {
       if is_pairing(rival, expected, observed) {
-        result.distance
-          <= cost_of(rival, stretched(expected, result.stretch), observed, costs, result.delay)
+        result.distance <= cost_of(
+          rival,
+          stretched(expected, result.stretch),
+          observed,
+          costs,
+          result.delay,
+          optional,
+        )
       }
     }
   }
@@ -161,14 +175,20 @@ pub fn compare(
   claim if succeeds and costs.shift == 0 {
     every rival: List<Link> {
       if is_pairing(rival, expected, observed)
-          and cost_of(rival, stretched(expected, result.stretch), observed, costs, result.delay)
-            == result.distance {
+          and cost_of(
+            rival,
+            stretched(expected, result.stretch),
+            observed,
+            costs,
+            result.delay,
+            optional,
+          ) == result.distance {
         result.total_offset()
           <= total_offset_of(rival, stretched(expected, result.stretch), observed, result.delay)
       }
     }
   } by {
-    a_free_tie_has_as_many_pairs(result, stretched(expected, result.stretch), observed)
+    a_free_tie_spares_as_many(result, expected, observed, optional)
   }
 
   // The stretch and the delay are ones that the caller allowed.
@@ -182,7 +202,8 @@ pub fn compare(
     every other: Int {
       every rival: List<Link> {
         if delay.allows(other) and other != result.delay and is_pairing(rival, expected, observed) {
-          cost = cost_of(rival, stretched(expected, result.stretch), observed, costs, other)
+          cost =
+            cost_of(rival, stretched(expected, result.stretch), observed, costs, other, optional)
           result.distance < cost
             or (result.distance == cost and search.wins_tie(result.delay, other))
         }
@@ -198,7 +219,7 @@ pub fn compare(
         every lag: Int {
           every rival: List<Link> {
             if delay.allows(lag) and is_pairing(rival, expected, observed) {
-              cost = cost_of(rival, stretched(expected, other), observed, costs, lag)
+              cost = cost_of(rival, stretched(expected, other), observed, costs, lag, optional)
               result.distance < cost
                 or (result.distance == cost
                   and search.wins_tie(result.stretch - 1_000_000, other - 1_000_000))
@@ -225,27 +246,48 @@ pub fn compare(
   spec written = by_label
   best = alignment.align(edit by_label, expected, costs, stretch, low, high)
   proof tempo.stretching_keeps_tracks(written, expected, observed, best.stretch)
-  proof pairing.tables_bound_every_stretch(written, expected, observed, costs)
+  proof pairing.tables_bound_every_stretch(written, expected, observed, costs, optional)
   proof pairing.tables_bound_every_total_offset(
     by_label,
     stretched(expected, best.stretch),
     observed,
     best.delay,
+    optional,
   )
-  comparisons.itemize(by_label, costs, best.stretch, best.delay, expected, proof_only(observed))
+  comparisons.itemize(
+    by_label,
+    costs,
+    best.stretch,
+    best.delay,
+    expected,
+    proof_only(observed),
+    proof_only(optional),
+  )
 }
 
-proof fn a_free_tie_has_as_many_pairs(found: Comparison, due: [Event], observed: [Event]) {
-  require found.costs.shift == 0, found.is_priced(), found.adds_up()
-  require found.event_count() == due.size + observed.size
+proof fn a_free_tie_spares_as_many(
+  found: Comparison,
+  expected: [Event],
+  observed: [Event],
+  optional: [Str],
+) {
+  require found.costs.shift == 0, found.is_priced_with(optional), found.adds_up()
+  require found.is_from(expected, observed), found.event_count() == expected.size + observed.size
+  require every i in 0..expected.size { found.expected_mentions(i) == 1 }
+
+  spec due = stretched(expected, found.stretch)
   claim every rival: List<Link> {
-    if cost_of(rival, due, observed, found.costs, found.delay) == found.distance {
-      rival.size == found.pairs.size
+    if cost_of(rival, due, observed, found.costs, found.delay, optional) == found.distance {
+      pairing.spared_by(rival, due, optional) == found.spared(optional)
     }
   }
 
-  prove found.extra.sum(event => event.cost) == found.extra.size * found.costs.unmatched
-  prove found.distance == (found.missing.size + found.extra.size) * found.costs.unmatched
+  comparisons.unspared_events_are_charged(found, expected, observed, optional)
+  pairing.only_labels_are_charged(expected, due, observed, optional)
+  prove found.pairs.sum(pair => pair.cost) == 0
+  prove every rival: List<Link> {
+    rival.sum(link => link.shift_cost(due, observed, found.costs, found.delay)) == 0
+  }
 }
 
 // A stored sequence. The name is only for the caller, and needn't be unique.
@@ -287,7 +329,7 @@ pub fn rank(
 
   // Each entry has its own name and a full account of its own events.
   claim if succeeds {
-    every entry in result { entry.is_from(stored, observed, costs) }
+    every entry in result { entry.accounts_for(stored, observed, costs, optional) }
   }
 
   // Each comparison is the one that `compare` gives, so all of its claims hold here too.
@@ -337,7 +379,7 @@ pub fn rank(
     invariant index == 0 or not (delay.is_empty() or stretch.is_empty())
     invariant are_ties_in_order(ranking)
     invariant every entry in ranking {
-      entry.index < index and entry.is_from(stored, observed, costs)
+      entry.index < index and entry.accounts_for(stored, observed, costs, optional)
     }
 
     invariant every entry in ranking {
@@ -405,13 +447,24 @@ spec fn are_ties_in_order(entries: [Ranked]) -> Bool {
   }
 }
 
-pub spec fn Ranked.is_from(self, stored: [Sequence], observed: [Event], costs: Costs) -> Bool {
+pub spec fn Ranked.accounts_for(
+  self,
+  stored: [Sequence],
+  observed: [Event],
+  costs: Costs,
+  optional: [Str],
+) -> Bool {
   sequence = stored.get(@index) else return false
   @name == sequence.name
     and (every i in 0..sequence.events.size { @comparison.expected_mentions(i) == 1 })
     and (every i in 0..observed.size { @comparison.observed_mentions(i) == 1 })
     and @comparison.is_from(sequence.events, observed)
     and @comparison.costs == costs
-    and @comparison.is_priced()
+    and @comparison.is_priced_with(optional)
     and @comparison.adds_up()
+}
+
+// The same, for claims about a call that names no optional labels.
+pub spec fn Ranked.is_from(self, stored: [Sequence], observed: [Event], costs: Costs) -> Bool {
+  @accounts_for(stored, observed, costs, [])
 }

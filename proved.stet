@@ -4,7 +4,11 @@
 import ./cadence {
   Comparison, Costs, Count, Delay, Event, Millionths, Ranked, Sequence, Stretch, compare, rank,
 }
-import ./core/pairing { Link, cost_of, expected_uses, is_pairing, observed_uses }
+import ./core/comparison { unspared_events_are_charged }
+import ./core/pairing {
+  Link, charged_events, cost_of, expected_uses, is_pairing, observed_uses, only_labels_are_charged,
+  spared_by,
+}
 import ./core/tempo { all_fit, origin_of, stretched }
 
 // A search never does worse than the caller could by fixing a stretch and a delay that it may use.
@@ -16,15 +20,23 @@ pub proof fn searching_never_hurts(
   stretch: Stretch,
   lag: Int,
   factor: Millionths,
+  optional: [Str],
 ) {
   require delay.allows(lag), stretch.allows(factor)
-  claim if compare(expected, observed, costs, delay, stretch) returns searched
-      and compare(expected, observed, costs, :fixed(lag), :fixed(factor)) returns guessed {
+  claim if compare(expected, observed, costs, delay, stretch, optional) returns searched
+      and compare(
+        expected,
+        observed,
+        costs,
+        :fixed(lag),
+        :fixed(factor),
+        optional,
+      ) returns guessed {
     searched.distance <= guessed.distance
   }
 
-  if compare(expected, observed, costs, :fixed(lag), :fixed(factor)) returns guessed {
-    answer_is_a_pairing(guessed, expected, observed)
+  if compare(expected, observed, costs, :fixed(lag), :fixed(factor), optional) returns guessed {
+    answer_is_a_pairing(guessed, expected, observed, optional)
   }
 }
 
@@ -39,6 +51,7 @@ pub proof fn a_delayed_copy_is_at_no_distance(
   lag: Int,
   factor: Millionths,
   start: Int,
+  optional: [Str],
 ) {
   require delay.allows(lag), stretch.allows(factor), observed.size == expected.size
   require every event in expected { start <= event.time }
@@ -48,7 +61,9 @@ pub proof fn a_delayed_copy_is_at_no_distance(
     observed[i].label == event.label and -500_000 < error <= 500_000
   }
 
-  claim if compare(expected, observed, costs, delay, stretch) returns found { found.distance == 0 }
+  claim if compare(expected, observed, costs, delay, stretch, optional) returns found {
+    found.distance == 0
+  }
 
   if all_fit(expected, factor) {
     links = straight_links(expected.size)
@@ -59,7 +74,14 @@ pub proof fn a_delayed_copy_is_at_no_distance(
     // Linking each event to its own copy is a rival pairing, and costs nothing.
     prove is_pairing(links, expected, observed)
     prove every link in links { link.shift_cost(due, observed, costs, lag) == 0 }
-    prove cost_of(links, due, observed, costs, lag) == 0
+    straight_links_spare_all(due, optional, due.size)
+    prove cost_of(links, due, observed, costs, lag, optional) == 0
+    if compare(expected, observed, costs, delay, stretch, optional) returns found {
+      prove found.distance <= 0
+      prove found.missing.sum(event => event.cost) >= 0
+      prove found.extra.sum(event => event.cost) >= 0
+      prove found.pairs.sum(pair => pair.cost) >= 0
+    }
   }
 }
 
@@ -71,14 +93,15 @@ pub proof fn the_nearest_few_start_the_full_ranking(
   delay: Delay,
   nearest: Count,
   stretch: Stretch,
+  optional: [Str],
 ) {
-  claim if rank(stored, observed, costs, delay, nearest, stretch) returns few
-      and rank(stored, observed, costs, delay, stretch: stretch) returns full {
+  claim if rank(stored, observed, costs, delay, nearest, stretch, optional) returns few
+      and rank(stored, observed, costs, delay, stretch: stretch, optional: optional) returns full {
     few == full[..min(nearest, full.size)]
   }
 
-  if rank(stored, observed, costs, delay, nearest, stretch) returns few
-      and rank(stored, observed, costs, delay, stretch: stretch) returns full {
+  if rank(stored, observed, costs, delay, nearest, stretch, optional) returns few
+      and rank(stored, observed, costs, delay, stretch: stretch, optional: optional) returns full {
     prove every other in full {
       cadence.keeps_or_beats(few, nearest, other.index, other.comparison.distance)
     }
@@ -113,21 +136,26 @@ spec fn links_of(found: Comparison) -> List<Link> {
 }
 
 // An answer is itself one of the pairings that it's claimed to match or beat, at its own distance.
-proof fn answer_is_a_pairing(found: Comparison, expected: [Event], observed: [Event]) {
+proof fn answer_is_a_pairing(
+  found: Comparison,
+  expected: [Event],
+  observed: [Event],
+  optional: [Str],
+) {
   require every i in 0..expected.size { found.expected_mentions(i) == 1 }
   require every i in 0..observed.size { found.observed_mentions(i) == 1 }
   require found.is_from(expected, observed), found.adds_up()
-  require all_fit(expected, found.stretch), found.is_priced_from(origin_of(expected))
-  require found.event_count() == expected.size + observed.size
+  require all_fit(expected, found.stretch), found.has_prices(origin_of(expected), optional)
+  require found.is_priced_with(optional), found.event_count() == expected.size + observed.size
 
   spec links = links_of(found)
   spec due = stretched(expected, found.stretch)
   claim is_pairing(links, expected, observed)
-  claim cost_of(links, due, observed, found.costs, found.delay) == found.distance
+  claim cost_of(links, due, observed, found.costs, found.delay, optional) == found.distance
 
-  prove found.missing.sum(event => event.cost) == found.missing.size * found.costs.unmatched
-  prove found.extra.sum(event => event.cost) == found.extra.size * found.costs.unmatched
-  prove expected.size + observed.size - 2 * links.size == found.missing.size + found.extra.size
+  unspared_events_are_charged(found, expected, observed, optional)
+  only_labels_are_charged(expected, due, observed, optional)
+  prove spared_by(links, due, optional) == found.spared(optional)
   prove every i: Int { expected_uses(links, i) <= found.expected_mentions(i) }
   prove every i: Int { observed_uses(links, i) <= found.observed_mentions(i) }
   prove links.sum(link => link.shift_cost(due, observed, found.costs, found.delay))
@@ -143,4 +171,13 @@ spec fn straight_links(few: Size) -> List<Link> {
 
   if few == 0 { return [] }
   straight_links(few - 1) + [Link { expected: few - 1, observed: few - 1 }]
+}
+
+proof fn straight_links_spare_all(events: [Event], optional: [Str], few: Size) {
+  require few <= events.size
+  decreases few
+  claim spared_by(straight_links(few), events, optional)
+    == charged_events(events[..few], events[..few], optional)
+
+  if few > 0 { straight_links_spare_all(events, optional, few - 1) }
 }

@@ -1,14 +1,15 @@
 // Itemizes the cheapest pairing at one stretch and delay.
 
-part report, proofs/nearness
+part report, proofs/charges, proofs/nearness
 
 import ./costs { Costs, nearness }
 import ./drift { Drift, Point, fit }
 import ./grid { grid_of, most_saved, most_saved_by }
+import ./pairing { charged_events }
 import ./problem { Problem }
 import ./sweep
 import ./tempo { Millionths, all_fit, as_written, origin_of, stretched, stretched_time }
-import ./tracks { Event, Mark, Track, are_tracks_of, event_count, is_at, mentions }
+import ./tracks { Event, Mark, Track, are_marked_by, are_tracks_of, event_count, is_at, mentions }
 
 // An expected event and the observed one that it's paired with. The indexes are their positions in
 // the caller's lists, and the times are as they were given.
@@ -64,22 +65,23 @@ pub fn itemize(
   delay: Int,
   expected: [Event],
   observed: ProofOnly<[Event]>,
+  optional: ProofOnly<[Str]>,
 ) -> Comparison {
   spec due = stretched(expected, stretch)
   proved require all_fit(expected, stretch), are_tracks_of(tracks, due, observed)
-  proved require every track in tracks { track.is_sorted() }
+  proved require are_marked_by(tracks, optional), every track in tracks { track.is_sorted() }
   proved require (expected.size + observed.size) * costs.unmatched <= Int.max_value()
   claim if succeeds {
     result.costs == costs and result.stretch == stretch and result.delay == delay
   }
 
   claim if succeeds {
-    result.is_in_order() and result.is_priced_from(origin_of(expected))
+    result.is_in_order() and result.has_prices(origin_of(expected), optional)
   }
 
   claim if succeeds { result.event_count() == expected.size + observed.size }
   claim if succeeds {
-    result.is_from(expected, observed) and result.is_priced() and result.adds_up()
+    result.is_from(expected, observed) and result.is_priced_with(optional) and result.adds_up()
   }
 
   claim if succeeds {
@@ -96,11 +98,12 @@ pub fn itemize(
 
   claim if succeeds {
     result.distance
-      == (expected.size + observed.size) * costs.unmatched - most_saved(tracks, costs, delay)
+      == charged_events(expected, observed, optional) * costs.unmatched
+        - most_saved(tracks, costs, delay)
   }
 
   claim if succeeds and costs.shift == 0 {
-    result.saving_by_nearness() == most_saved_by(tracks, nearness, delay)
+    result.saving_by_nearness(optional) == most_saved_by(tracks, nearness, delay)
   }
 
   var comparison = Comparison {
@@ -118,7 +121,7 @@ pub fn itemize(
       and comparison.stretch == stretch
       and comparison.delay == delay
     invariant comparison.is_from(expected, observed)
-      and comparison.is_priced_from(origin_of(expected))
+      and comparison.has_prices(origin_of(expected), optional)
     invariant every i: Int {
       comparison.expected_mentions(i) == tracks[..at].sum(done => mentions(done.expected, i))
     }
@@ -128,12 +131,12 @@ pub fn itemize(
     }
 
     invariant comparison.event_count() == event_count(tracks[..at])
-    invariant comparison.saving() == most_saved(tracks[..at], costs, delay)
+    invariant comparison.saving(optional) == most_saved(tracks[..at], costs, delay)
     invariant if costs.shift == 0 {
-      comparison.saving_by_nearness() == most_saved_by(tracks[..at], nearness, delay)
+      comparison.saving_by_nearness(optional) == most_saved_by(tracks[..at], nearness, delay)
     }
 
-    comparison.add_track(track, expected, observed)
+    comparison.add_track(track, expected, observed, optional)
   }
 
   comparison.pairs.sort_by(pair => (pair.expected_time, pair.expected_index))
@@ -143,17 +146,25 @@ pub fn itemize(
     + comparison.missing.sum(event => event.cost)
     + comparison.extra.size * costs.unmatched
   proof earliest_is_listed_first(comparison, expected, observed)
+  proof unspared_events_are_charged(comparison, expected, observed, optional)
   comparison
 }
 
-fn Comparison.add_track(edit self, track: Track, expected: [Event], observed: ProofOnly<[Event]>) {
+fn Comparison.add_track(
+  edit self,
+  track: Track,
+  expected: [Event],
+  observed: ProofOnly<[Event]>,
+  optional: ProofOnly<[Str]>,
+) {
   spec due = stretched(expected, old @stretch)
   proved require all_fit(expected, @stretch), track.is_sorted(), track.is_from(due, observed)
+  proved require track.is_optional == optional.has(track.label)
   proved require (expected.size + observed.size) * @costs.unmatched <= Int.max_value()
-  proved require @is_from(expected, observed), @is_priced_from(origin_of(expected))
+  proved require @is_from(expected, observed), @has_prices(origin_of(expected), optional)
   claim @costs == old @costs and @delay == old @delay
   claim if succeeds {
-    @is_from(expected, observed) and @is_priced_from(origin_of(expected))
+    @is_from(expected, observed) and @has_prices(origin_of(expected), optional)
   }
 
   claim if succeeds {
@@ -177,11 +188,13 @@ fn Comparison.add_track(edit self, track: Track, expected: [Event], observed: Pr
     @event_count() == (old self).event_count() + track.expected.size + track.observed.size
   }
 
-  claim if succeeds { @saving() == (old self).saving() + cells.best_of_all() }
+  claim if succeeds {
+    @saving(optional) == (old self).saving(optional) + cells.best_of_all()
+  }
 
   spec near = grid_of(track, nearness, old @delay)
   claim if succeeds and @costs.shift == 0 {
-    @saving_by_nearness() == (old self).saving_by_nearness() + near.best_of_all()
+    @saving_by_nearness(optional) == (old self).saving_by_nearness(optional) + near.best_of_all()
   }
 
   steps = sweep.best_steps(track, @costs.pairing_weights(), @delay)
@@ -190,7 +203,7 @@ fn Comparison.add_track(edit self, track: Track, expected: [Event], observed: Pr
   for left, step in reverse steps {
     invariant sweep.is_best_walk(steps[..left], cells, i, j)
     invariant @event_count() == (old self).event_count() + i + j
-    invariant @saving() == (old self).saving() + cells.best(i, j)
+    invariant @saving(optional) == (old self).saving(optional) + cells.best(i, j)
     invariant 0 <= i <= track.expected.size and 0 <= j <= track.observed.size
     invariant every k: Int {
       @expected_mentions(k) == (old self).expected_mentions(k) + mentions(track.expected[..i], k)
@@ -202,7 +215,8 @@ fn Comparison.add_track(edit self, track: Track, expected: [Event], observed: Pr
 
     invariant if @costs.shift == 0 {
       sweep.is_best_walk(steps[..left], near, i, j)
-        and @saving_by_nearness() == (old self).saving_by_nearness() + near.best(i, j)
+        and @saving_by_nearness(optional)
+          == (old self).saving_by_nearness(optional) + near.best(i, j)
     }
 
     match step {
@@ -262,13 +276,18 @@ pub spec fn Comparison.total_offset(self) -> Int {
   @pairs.sum(pair => max(pair.offset, -pair.offset))
 }
 
-// How much less the pairs cost than leaving their events unmatched would.
-spec fn Comparison.saving(self) -> Int {
-  2 * @costs.unmatched * @pairs.size - @pairs.sum(pair => pair.cost)
+// How many of the paired events would be charged for if they were unmatched.
+pub spec fn Comparison.spared(self, optional: [Str]) -> Int {
+  2 * @pairs.size - @pairs.count(pair => optional.has(pair.label))
 }
 
-spec fn Comparison.saving_by_nearness(self) -> Int {
-  nearness.full_saving * @pairs.size - @total_offset()
+// How much less the pairs cost than leaving their events unmatched would.
+spec fn Comparison.saving(self, optional: [Str]) -> Int {
+  @costs.unmatched * @spared(optional) - @pairs.sum(pair => pair.cost)
+}
+
+spec fn Comparison.saving_by_nearness(self, optional: [Str]) -> Int {
+  nearness.full_saving / 2 * @spared(optional) - @total_offset()
 }
 
 // How many times the comparison lists the expected event at this position.
@@ -294,18 +313,30 @@ pub spec fn Comparison.is_from(self, expected: [Event], observed: [Event]) -> Bo
 }
 
 // Whether each item has the caller's price, and each pair costs less than dropping both its events.
-pub spec fn Comparison.is_priced(self) -> Bool { @is_priced_from(@origin()) }
+pub spec fn Comparison.is_priced_with(self, optional: [Str]) -> Bool {
+  @has_prices(@origin(), optional)
+}
 
 // The same, given the time that the stretch leaves in place.
-pub spec fn Comparison.is_priced_from(self, origin: Int) -> Bool {
+pub spec fn Comparison.has_prices(self, origin: Int, optional: [Str]) -> Bool {
   (every pair in @pairs {
     pair.offset
         == pair.observed_time - stretched_time(pair.expected_time, origin, @stretch) - @delay
       and pair.cost == max(pair.offset, -pair.offset) * @costs.shift
-      and pair.cost < 2 * @costs.unmatched
+      and pair.cost < price_if_missing(pair.label, @costs, optional) + @costs.unmatched
   })
-    and (every event in @missing { event.cost == @costs.unmatched })
+    and (every event in @missing {
+      event.cost == price_if_missing(event.label, @costs, optional)
+    })
     and (every event in @extra { event.cost == @costs.unmatched })
+}
+
+// The last two, for claims about a call that names no optional labels.
+pub spec fn Comparison.is_priced(self) -> Bool { @is_priced_with([]) }
+pub spec fn Comparison.is_priced_from(self, origin: Int) -> Bool { @has_prices(origin, []) }
+
+spec fn price_if_missing(label: Text, costs: Costs, optional: [Str]) -> Int {
+  if optional.has(label) { 0 } else { costs.unmatched }
 }
 
 pub spec fn Comparison.adds_up(self) -> Bool {

@@ -5,7 +5,8 @@ import ./costs { Costs, Weights, nearness }
 import ./grid { grid_of, most_saved, most_saved_by }
 import ./tempo { Millionths, all_fit, retimed, stretched }
 import ./tracks {
-  Event, Mark, Track, are_tracks_of, expected_marks, have_distinct_labels, mentions, observed_marks,
+  Event, Mark, Track, are_marked_by, are_tracks_of, expected_marks, have_distinct_labels, mentions,
+  observed_marks,
 }
 
 // The positions of two events that are paired.
@@ -33,16 +34,33 @@ pub spec fn observed_uses(links: [Link], index: Int) -> Int {
   links.count(link => link.observed == index)
 }
 
-// The cost of shifting the linked events, and of leaving the others unmatched.
+// The cost of shifting the linked events, and of leaving the others unmatched. That's free for an
+// expected event with an optional label.
 pub spec fn cost_of(
   links: [Link],
   expected: [Event],
   observed: [Event],
   costs: Costs,
   delay: Int,
+  optional: [Str],
 ) -> Int {
   links.sum(link => link.shift_cost(expected, observed, costs, delay))
-    + (expected.size + observed.size - 2 * links.size) * costs.unmatched
+    + (charged_events(expected, observed, optional) - spared_by(links, expected, optional))
+      * costs.unmatched
+}
+
+// How many events would be charged for if none were paired.
+pub spec fn charged_events(expected: [Event], observed: [Event], optional: [Str]) -> Int {
+  expected.size + observed.size - expected.count(event => optional.has(event.label))
+}
+
+// How many of those are linked. A link has two of them, or one if its label is optional.
+pub spec fn spared_by(links: [Link], expected: [Event], optional: [Str]) -> Int {
+  2 * links.size - links.count(link => link.is_optional(expected, optional))
+}
+
+pub spec fn Link.is_optional(self, expected: [Event], optional: [Str]) -> Bool {
+  expected.get(@expected) is some(event) and optional.has(event.label)
 }
 
 pub spec fn Link.shift_cost(
@@ -77,18 +95,19 @@ pub proof fn tables_bound_every_stretch(
   expected: [Event],
   observed: [Event],
   costs: Costs,
+  optional: [Str],
 ) {
   require are_tracks_of(tracks, expected, observed), have_distinct_labels(tracks)
-  require every track in tracks { track.is_sorted() }
+  require are_marked_by(tracks, optional), every track in tracks { track.is_sorted() }
 
-  spec all_unmatched = (expected.size + observed.size) * costs.unmatched
+  spec all_unmatched = charged_events(expected, observed, optional) * costs.unmatched
   claim every stretch: Millionths {
     if all_fit(expected, stretch) {
       due = stretched(expected, stretch)
       every delay: Int {
         every links: List<Link> {
           if is_pairing(links, expected, observed) {
-            cost_of(links, due, observed, costs, delay)
+            cost_of(links, due, observed, costs, delay, optional)
               >= all_unmatched - most_saved(retimed(tracks, due), costs, delay)
           }
         }
@@ -97,7 +116,23 @@ pub proof fn tables_bound_every_stretch(
   } by {
     tempo.stretching_keeps_tracks(tracks, expected, observed, stretch)
     moved = stretched(expected, stretch)
-    tables_bound_every_pairing(retimed(tracks, moved), moved, observed, costs)
+    only_labels_are_charged(expected, moved, observed, optional)
+    tables_bound_every_pairing(retimed(tracks, moved), moved, observed, costs, optional)
+  }
+}
+
+pub proof fn only_labels_are_charged(
+  expected: [Event],
+  due: [Event],
+  observed: [Event],
+  optional: [Str],
+) {
+  require due.size == expected.size, every i in 0..due.size { due[i].label == expected[i].label }
+  decreases due.size
+  claim charged_events(due, observed, optional) == charged_events(expected, observed, optional)
+
+  if due.size > 0 {
+    only_labels_are_charged(expected[..due.size - 1], due[..due.size - 1], observed, optional)
   }
 }
 
@@ -106,20 +141,21 @@ pub proof fn tables_bound_every_pairing(
   expected: [Event],
   observed: [Event],
   costs: Costs,
+  optional: [Str],
 ) {
   require are_tracks_of(tracks, expected, observed), have_distinct_labels(tracks)
-  require every track in tracks { track.is_sorted() }
+  require are_marked_by(tracks, optional), every track in tracks { track.is_sorted() }
 
-  spec all_unmatched = (expected.size + observed.size) * costs.unmatched
+  spec all_unmatched = charged_events(expected, observed, optional) * costs.unmatched
   claim every delay: Int {
     every links: List<Link> {
       if is_pairing(links, expected, observed) {
-        cost_of(links, expected, observed, costs, delay)
+        cost_of(links, expected, observed, costs, delay, optional)
           >= all_unmatched - most_saved(tracks, costs, delay)
       }
     }
   } by {
-    no_pairing_saves_more(links, tracks, expected, observed, costs.weights(), delay)
+    no_pairing_saves_more(links, tracks, expected, observed, costs.weights(), delay, optional)
   }
 }
 
@@ -128,16 +164,18 @@ pub proof fn tables_bound_every_total_offset(
   expected: [Event],
   observed: [Event],
   delay: Int,
+  optional: [Str],
 ) {
   require are_tracks_of(tracks, expected, observed), have_distinct_labels(tracks)
-  require every track in tracks { track.is_sorted() }
+  require are_marked_by(tracks, optional), every track in tracks { track.is_sorted() }
   claim every links: List<Link> {
     if is_pairing(links, expected, observed) {
       total_offset_of(links, expected, observed, delay)
-        >= nearness.full_saving * links.size - most_saved_by(tracks, nearness, delay)
+        >= nearness.full_saving / 2 * spared_by(links, expected, optional)
+          - most_saved_by(tracks, nearness, delay)
     }
   } by {
-    no_pairing_saves_more(links, tracks, expected, observed, nearness, delay)
+    no_pairing_saves_more(links, tracks, expected, observed, nearness, delay, optional)
   }
 }
 
@@ -148,13 +186,16 @@ proof fn no_pairing_saves_more(
   observed: [Event],
   weights: Weights,
   delay: Int,
+  optional: [Str],
 ) {
   require are_tracks_of(tracks, expected, observed), have_distinct_labels(tracks)
-  require every track in tracks { track.is_sorted() }
-  require is_pairing(links, expected, observed)
+  require are_marked_by(tracks, optional), every track in tracks { track.is_sorted() }
+  require is_pairing(links, expected, observed), weights.full_saving % 2 == 0
 
-  spec terms = Terms { expected, observed, weights, delay }
-  claim terms.saving(links) <= most_saved_by(tracks, weights, delay)
+  spec terms = Terms { expected, observed, weights, delay, optional }
+  claim weights.full_saving / 2 * spared_by(links, expected, optional)
+      - links.sum(link => link.gap(expected, observed, delay) * weights.shift)
+    <= most_saved_by(tracks, weights, delay)
 
   prove every link in links {
     any track in tracks { holds(track, link) }
@@ -163,18 +204,38 @@ proof fn no_pairing_saves_more(
   }
 
   tracks_bound_links(links, tracks, terms)
+  savings_add_up(links, terms)
 }
 
 // All that a link's saving depends on.
-spec data Terms { expected: List<Event>, observed: List<Event>, weights: Weights, delay: Int }
-
-spec fn Terms.saving(self, links: [Link]) -> Int {
-  @weights.full_saving * links.size
-    - links.sum(link => link.gap(@expected, @observed, @delay) * @weights.shift)
+spec data Terms {
+  expected: List<Event>,
+  observed: List<Event>,
+  weights: Weights,
+  delay: Int,
+  optional: [Str],
 }
 
+spec fn Terms.saving(self, links: [Link]) -> Int { links.sum(link => @link_saving(link)) }
+
 spec fn Terms.link_saving(self, link: Link) -> Int {
-  @weights.full_saving - link.gap(@expected, @observed, @delay) * @weights.shift
+  @weights.for_label(link.is_optional(@expected, @optional)).full_saving
+    - link.gap(@expected, @observed, @delay) * @weights.shift
+}
+
+proof fn savings_add_up(links: [Link], terms: Terms) {
+  require terms.weights.full_saving % 2 == 0
+  claim terms.saving(links)
+    == terms.weights.full_saving / 2 * spared_by(links, terms.expected, terms.optional) - links.sum(
+      link => link.gap(terms.expected, terms.observed, terms.delay) * terms.weights.shift
+    )
+
+  if links.size > 0 { savings_add_up(links[..links.size - 1], terms) }
+}
+
+// Whether the track's marks stand for these events, and it's optional just if its label is.
+spec fn Terms.fits(self, track: Track) -> Bool {
+  track.is_from(@expected, @observed) and track.is_optional == @optional.has(track.label)
 }
 
 // Whether one of the first few marks stands for the event at this position.
@@ -199,9 +260,7 @@ proof fn some_track_holds(link: Link, tracks: [Track], expected: [Event], observ
 }
 
 proof fn tracks_bound_links(links: [Link], tracks: [Track], terms: Terms) {
-  require every track in tracks {
-    track.is_sorted() and track.is_from(terms.expected, terms.observed)
-  }
+  require every track in tracks { track.is_sorted() and terms.fits(track) }
 
   require are_apart(links),
     every link in links {
@@ -233,7 +292,7 @@ proof fn parts_add_up(links: [Link], track: Track, terms: Terms) {
 
 // The links are all among the track's first i expected events and first j observed ones.
 proof fn grid_bounds_links(links: [Link], track: Track, terms: Terms, i: Int, j: Int) {
-  require track.is_sorted(), track.is_from(terms.expected, terms.observed), are_apart(links)
+  require track.is_sorted(), terms.fits(track), are_apart(links)
   require 0 <= i <= track.expected.size, 0 <= j <= track.observed.size
   require every link in links { is_among(track.expected, i, link.expected) }
   require every link in links { is_among(track.observed, j, link.observed) }
@@ -302,7 +361,7 @@ proof fn uncrossing_loses_nothing(
   i: Int,
   j: Int,
 ) {
-  require track.is_sorted(), track.is_from(terms.expected, terms.observed)
+  require track.is_sorted(), terms.fits(track)
   require 0 < i <= track.expected.size, 0 < j <= track.observed.size
   require one.expected == track.expected[i - 1].index, is_among(track.observed, j, one.observed)
   require other.observed == track.observed[j - 1].index, is_among(track.expected, i, other.expected)
@@ -332,7 +391,7 @@ proof fn uncrossing_loses_nothing(
 }
 
 proof fn link_saves_its_cell(link: Link, track: Track, terms: Terms, i: Int, j: Int) {
-  require track.is_from(terms.expected, terms.observed)
+  require terms.fits(track)
   require 0 <= i < track.expected.size, 0 <= j < track.observed.size
   require link.expected == track.expected[i].index, link.observed == track.observed[j].index
   claim terms.link_saving(link) == grid_of(track, terms.weights, terms.delay).pair_saving(i, j)

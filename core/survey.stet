@@ -24,7 +24,7 @@ type Lane { choosers: List<Int>, partners: List<Int>, is_optional: Bool }
 
 // One of a lane's choosers. `reach` is the widest gap over which a pair saves something.
 type Chooser { time: Int, partners: [Int], weights: Weights, reach: Int }
-  claim is_ascending(@partners)
+  claim is_ascending(@partners) and @weights.full_saving > 0
   claim @reach * @weights.shift < @weights.full_saving <= (@reach + 1) * @weights.shift
 
 pub type Survey { lanes: List<Lane>, costs: Costs }
@@ -53,7 +53,9 @@ fn Lane.new(track: Track) -> Lane {
 }
 
 // Adding these as Ints spares the loops below from checking that each chooser's saving fits in one.
-fn Lane.weights(self, costs: Costs) -> Weights {
+fn Lane.checked_weights(self, costs: Costs) -> Weights {
+  claim result == @weights(costs)
+
   full_saving = costs.if_missing(@is_optional) + costs.unmatched
   Weights { shift: costs.shift, full_saving }
 }
@@ -102,7 +104,7 @@ fn Lane.add_to(self, edit range: Range, low: Int, high: Int, costs: Costs) {
     range.takes_in(old range, self, @choosers.size, costs, delay)
   }
 
-  weights = @weights(costs)
+  weights = @checked_weights(costs)
 
   // The partners from `start` to before `end` are those that a chooser can coincide with.
   var start = 0, end = 0
@@ -183,7 +185,7 @@ fn Lane.add_tents(self, edit tents: List<Tent>, low: Int, high: Int, costs: Cost
     )
   }
 
-  weights = @weights(costs)
+  weights = @checked_weights(costs)
   reach = weights.reach()
   var start = 0
   for at, chooser in @choosers {

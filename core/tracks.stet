@@ -16,23 +16,21 @@ pub fn split(expected: [Event], observed: [Event], optional: [Str] = []) -> List
   claim every track in result { track.is_sorted() }
   claim have_distinct_labels(result) and are_marked_by(result, optional)
 
-  var by_label = group_by_label(expected, observed)
-  mark_optional(edit by_label, optional)
-  var tracks = by_label.values()
+  var tracks = group_by_label(expected, observed, optional).values()
   for at in 0..tracks.size { tracks[at].sort() }
 
   tracks
 }
 
-fn group_by_label(expected: [Event], observed: [Event]) -> Map<Text, Track> {
+fn group_by_label(expected: [Event], observed: [Event], optional: [Str]) -> Map<Text, Track> {
   claim are_tracks_of(result.values(), expected, observed)
-  claim have_distinct_labels(result.values())
+  claim have_distinct_labels(result.values()) and are_marked_by(result.values(), optional)
 
   var tracks = Map<Text, Track>()
   for index, event in expected {
     invariant event_count(tracks.values()) == index
     invariant every label, track in tracks {
-      track.label == label and track.is_from(expected, observed)
+      track.label == label and track.is_from(expected, observed) and not track.is_optional
     }
 
     invariant every i in 0..expected.size {
@@ -50,7 +48,7 @@ fn group_by_label(expected: [Event], observed: [Event]) -> Map<Text, Track> {
   for index, event in observed {
     invariant event_count(tracks.values()) == expected.size + index
     invariant every label, track in tracks {
-      track.label == label and track.is_from(expected, observed)
+      track.label == label and track.is_from(expected, observed) and not track.is_optional
     }
 
     invariant every i in 0..expected.size {
@@ -65,14 +63,17 @@ fn group_by_label(expected: [Event], observed: [Event]) -> Map<Text, Track> {
     track.observed.push(Mark { time: event.time, index })
   }
 
-  tracks
-}
+  // Searching the list for each track's label would be slow if there were many of both.
+  for at, named in optional {
+    invariant are_tracks_of(tracks.values(), expected, observed)
+    invariant every label, track in tracks {
+      track.label == label and track.is_optional == optional[..at].has(label)
+    }
 
-// Searching the list for each track's label would be slow if there were many of both.
-fn mark_optional(edit tracks: Map<Text, Track>, optional: [Str]) {
-  for label in optional {
-    if edit tracks.get(label) is some(track) { track.is_optional = true }
+    if edit tracks.get(named) is some(track) { track.is_optional = true }
   }
+
+  tracks
 }
 
 fn Track.new(label: Str) -> Track {

@@ -2,6 +2,8 @@
 
 part of survey
 
+spec fn Lane.weights(self, costs: Costs) -> Weights { costs.weights().for_label(@is_optional) }
+
 spec fn saving_between(a: Int, b: Int, weights: Weights) -> Int {
   weights.full_saving - max(a - b, b - a) * weights.shift
 }
