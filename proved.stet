@@ -4,7 +4,7 @@
 import ./cadence {
   Comparison, Costs, Count, Delay, Event, Millionths, Ranked, Sequence, Stretch, compare, rank,
 }
-import ./core/comparison { unspared_events_are_charged }
+import ./core/comparison { optional_events_are_listed, unspared_events_are_charged }
 import ./core/pairing {
   Link, charged_events, cost_of, expected_uses, is_pairing, observed_uses, only_labels_are_charged,
   spared_by,
@@ -85,6 +85,29 @@ pub proof fn a_delayed_copy_is_at_no_distance(
   }
 }
 
+// Naming more labels as optional never makes a distance larger. Only the expected events' labels
+// matter, so naming one twice, or one that none of them has, leaves the distance as it was.
+pub proof fn optional_labels_never_hurt(
+  expected: [Event],
+  observed: [Event],
+  costs: Costs,
+  delay: Delay,
+  stretch: Stretch,
+  fewer: [Str],
+  more: [Str],
+) {
+  require every event in expected { more.has(event.label) or not fewer.has(event.label) }
+  claim if compare(expected, observed, costs, delay, stretch, fewer) returns strict
+      and compare(expected, observed, costs, delay, stretch, more) returns lenient {
+    lenient.distance <= strict.distance
+  }
+
+  if compare(expected, observed, costs, delay, stretch, fewer) returns strict {
+    answer_is_a_pairing(strict, expected, observed, fewer)
+    answer_costs_no_more(strict, expected, observed, fewer, more)
+  }
+}
+
 // Asking for the nearest few gives exactly the start of the full ranking, ties included.
 pub proof fn the_nearest_few_start_the_full_ranking(
   stored: [Sequence],
@@ -160,6 +183,35 @@ proof fn answer_is_a_pairing(
   prove every i: Int { observed_uses(links, i) <= found.observed_mentions(i) }
   prove links.sum(link => link.shift_cost(due, observed, found.costs, found.delay))
     == found.pairs.sum(pair => pair.cost)
+}
+
+// Each event that's newly optional is either paired, and costs the same, or missing, and is free.
+proof fn answer_costs_no_more(
+  found: Comparison,
+  expected: [Event],
+  observed: [Event],
+  fewer: [Str],
+  more: [Str],
+) {
+  require every event in expected { more.has(event.label) or not fewer.has(event.label) }
+  require found.is_from(expected, observed)
+  require every i in 0..expected.size { found.expected_mentions(i) == 1 }
+
+  spec links = links_of(found)
+  spec due = stretched(expected, found.stretch)
+  claim cost_of(links, due, observed, found.costs, found.delay, more)
+    <= cost_of(links, due, observed, found.costs, found.delay, fewer)
+
+  optional_events_are_listed(found, expected, observed, fewer, expected.size)
+  optional_events_are_listed(found, expected, observed, more, expected.size)
+  only_labels_are_charged(expected, due, observed, fewer)
+  only_labels_are_charged(expected, due, observed, more)
+  prove spared_by(links, due, fewer) == found.spared(fewer)
+  prove spared_by(links, due, more) == found.spared(more)
+  prove found.missing.count(event => fewer.has(event.label))
+    <= found.missing.count(event => more.has(event.label))
+  prove charged_events(expected, observed, more) - found.spared(more)
+    <= charged_events(expected, observed, fewer) - found.spared(fewer)
 }
 
 // Links each of the first few expected events to the observed one at the same position.

@@ -21,7 +21,7 @@ pub proof fn unspared_events_are_charged(
 }
 
 // Of the first few expected events, each one that's optional is paired or missing.
-proof fn optional_events_are_listed(
+pub proof fn optional_events_are_listed(
   found: Comparison,
   expected: [Event],
   observed: [Event],
