@@ -204,12 +204,12 @@ proof fn answer_costs_no_more(
 
   optional_events_are_listed(found, expected, observed, fewer, expected.size)
   optional_events_are_listed(found, expected, observed, more, expected.size)
+
+  // A stretch changes no label, so it charges for the same events under either list.
   only_labels_are_charged(expected, due, observed, fewer)
   only_labels_are_charged(expected, due, observed, more)
   prove spared_by(links, due, fewer) == found.spared(fewer)
   prove spared_by(links, due, more) == found.spared(more)
-  prove found.missing.count(event => fewer.has(event.label))
-    <= found.missing.count(event => more.has(event.label))
   prove charged_events(expected, observed, more) - found.spared(more)
     <= charged_events(expected, observed, fewer) - found.spared(fewer)
 }

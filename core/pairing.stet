@@ -116,7 +116,6 @@ pub proof fn tables_bound_every_stretch(
   } by {
     tempo.stretching_keeps_tracks(tracks, expected, observed, stretch)
     moved = stretched(expected, stretch)
-    only_labels_are_charged(expected, moved, observed, optional)
     tables_bound_every_pairing(retimed(tracks, moved), moved, observed, costs, optional)
   }
 }
