@@ -1,14 +1,11 @@
 # Notes
 
-## Open questions about the spec
-- **How far off may an optional event be, and still pair?** The ticket on optional labels says that one that happens is paired "just as today", and today that's up to `2 * unmatched / shift` away. But dropping both now costs just `unmatched`, so beyond half of that gap a pair would break rules 3 and 5. I kept the rules, and as today, a pair has to cost less than dropping both. With a shift of 1 and `unmatched` of 50, a ghost note that's 49 late is paired. One that's 50 to 99 late is now missing (0) and extra (50), and isn't part of the drift. Is that what you want?
-
 ## Rules that must always hold
 Offsets and costs are measured after the stretch and the delay.
 
 1. Each of my events is either paired once or listed once as unmatched.
 2. Only events with equal labels are paired.
-3. Two events are never paired when dropping both would cost less.
+3. Two events are only paired when that costs less than dropping both, even if one is optional. A tie isn't paired.
 4. The itemized costs add up exactly to the distance, and each is the price that I set.
 5. No other way of pairing my events costs less than the distance.
 6. The stretch and the delay that were found are ones that I allowed, and no other allowed stretch and delay give a smaller distance.
