@@ -60,6 +60,18 @@ test "a steady player is told that they drift in about 1% of tries, however shor
   expect 5 <= drifts.count(drift => drift.trend != :steady) <= 40
 }
 
+test "that's still about 1% if several drums share each beat's error" {
+  (beats, drums) = each((3, 2), (4, 2), (4, 3), (16, 2))
+  var rng = random.new(beats)
+  times = List.filled_by(beats * drums, k => 500 * (k / drums))
+  trends = List.filled_by(2000, _ => {
+    errors = List.filled_by(beats, _ => jitter(edit rng))
+    drift_through(times, times.map(time => errors[time / 500] + rng.below(3)))?.trend
+  })
+
+  expect 5 <= trends.count(trend => trend != :steady) <= 40
+}
+
 test "there's no line through too few pairs, or through a chord" {
   times = each(List<Int>(), [0], [0, 900], [4, 4, 4])
   expect compare(taps(times), taps(times), costs).drift() is none
@@ -96,27 +108,39 @@ fn covariation(xs: [Int], ys: [Int]) -> i128 {
 }
 
 // How many hundredths of a standard error a trend has to be over.
-fn hundredths_needed(pairs: Int) -> Int {
-  if pairs >= 16 { return 300 }
-  [6366, 992, 584, 460, 403, 371, 350, 336, 325, 317, 311, 305, 301][pairs - 3]
+fn hundredths_needed(moments: Int) -> Int {
+  if moments >= 16 { return 300 }
+  [6366, 992, 584, 460, 403, 371, 350, 336, 325, 317, 311, 305, 301][moments - 3]
 }
 
-// Least squares in whole numbers. Only the last division of each figure is rounded.
+// Least squares through the moments' means, which are scaled up to whole numbers. The jitter comes
+// from each pair's own distance from that line.
 fn exact_drift(times: [Int], offsets: [Int]) -> Drift? {
-  spread = covariation(times, times)
-  if times.size < 3 or spread == 0 { return none }
+  pairs = List.filled_by(times.size, k => (times[k] - times[0], offsets[k]))
+  chords = pairs.group_by(pair => pair.0)
+  if chords.size < 3 { return none }
 
-  rise = covariation(times, offsets)
-  misfit = covariation(offsets, offsets) * spread - rise * rise
+  var scale = 1
+  while chords.any((_, chord) => scale % chord.size != 0) { scale += 1 }
+
+  moments = chords.keys()
+  means = chords.map((_, chord) => chord.sum(pair => pair.1) * scale / chord.size)
+  spread = covariation(moments, moments)
+  rise = covariation(moments, means)
+  misfit = covariation(means, means) * spread - rise * rise
   span = (try times.max()) - (try times.min())
-  is_trend = rise.abs() * span > spread
-    and 10_000 * rise * rise * (times.size - 2) > hundredths_needed(times.size).pow(2) * misfit
+  is_trend = rise.abs() * span > spread * scale
+    and 10_000 * rise * rise * (chords.size - 2) > hundredths_needed(chords.size).pow(2) * misfit
+
+  rate = F64(rise) / F64(spread * scale)
+  start = (F64(means.sum()) / F64(scale) - rate * F64(moments.sum())) / F64(chords.size)
+  squares = pairs.sum(((time, offset)) => (F64(offset) - start - rate * F64(time)).powi(2))
   Drift {
     trend: if not is_trend { :steady } else if rise > 0 { :falling_behind } else { :running_ahead },
-    rate: F64(rise) / F64(spread),
-    total: F64(rise * span) / F64(spread),
-    mean_offset: F64(offsets.sum()) / F64(times.size),
-    jitter: (F64(misfit) / F64(spread)).sqrt() / F64(times.size),
+    rate,
+    total: F64(rise * span) / F64(spread * scale),
+    mean_offset: F64(offsets.sum()) / F64(pairs.size),
+    jitter: (squares / F64(pairs.size)).sqrt(),
   }
 }
 
@@ -142,14 +166,14 @@ test "a line that moves by exactly one unit is steady, and by two is a trend" {
   before = each(1..6)
   after = each(2..6)
   for gap in 1..50 {
-    times = List.filled(before, 0) + List.filled(after, gap)
-    offsets = List.filled(before, 0) + List.filled(after, step)
+    times = List.filled(before, 0) + [gap, gap] + List.filled(after, 2 * gap)
+    offsets = List.filled(before, 0) + [0, step] + List.filled(after, step)
     expect (gap, drift_through(times, offsets)?.trend) == (gap, trend)
   }
 }
 
 test "every five small offsets get the exact drift" {
-  times = each([0, 1, 2, 3, 4], [0, 0, 7, 7, 7], [30, 10, 0, 10, 20])
+  times = each([0, 1, 2, 3, 4], [0, 0, 7, 7, 7], [0, 3, 7, 7, 7], [30, 10, 0, 10, 20])
   for code in 0..1024 {
     expect_exact_drift(times, List.filled_by(5, k => (code >> (2 * k)) & 3))
   }
@@ -165,39 +189,80 @@ test "a noisy line gets the exact drift" (seed: Int) {
   expect_exact_drift(times, times.map(time => (time - start) * rise / span + rng.below(noise)))
 }
 
+test "doubling a hit never changes the trend, the rate or the total" (seed: Int) {
+  var rng = random.new(seed)
+  unit = [1, 1 << 55][rng.below(2)]
+  slope = rng.below(9) - 4
+  means = List.filled_by(1 + rng.below(8), beat => slope * beat + rng.below(9))
+
+  // Each moment has a hit at its mean, and may have others that balance on both sides of it.
+  var times = List<Int>(), offsets = List<Int>()
+  for beat, mean in means {
+    width = rng.below(3)
+    for error in -width..=width {
+      times.push(beat * unit)
+      offsets.push((mean + 7 * error) * unit)
+    }
+  }
+
+  before = drift_through(times, offsets)
+  for _ in 0..4 {
+    beat = rng.below(means.size)
+    times.push(beat * unit)
+    offsets.push(means[beat] * unit)
+    after = drift_through(times, offsets)
+    expect (after?.trend, after?.rate, after?.total) == (before?.trend, before?.rate, before?.total)
+  }
+}
+
 test "a line that moves by a hair over one unit is a trend, and by a hair under is steady" {
   far = 1 << 60
   offsets = [0, 0, 1, 1]
   expect drift_through([0, 1, far, far], offsets)?.trend == :falling_behind
   expect drift_through(
-    List.filled(1000, 0) + [far, far],
+    List.filled(1000, 0) + [far - 1, far],
     List.filled_by(1002, k => Int(k >= 999)),
   )?.trend == :steady
 }
 
-test "with four pairs, a rate of exactly 9.92 standard errors is steady" {
-  // The means are 248 apart, and the standard error of that is 25.
-  gap = each(1..50)
-  expect drift_through([0, 0, gap, gap], [-15, 15, 228, 268])?.trend == :steady
-  expect drift_through([0, 0, gap, gap], [-15, 15, 229, 269])?.trend == :falling_behind
+// A line with this rate through times that mirror each other about 0, with both of its ends raised.
+fn bent_line(times: [Int], rate: Int, bend: Int) -> List<Int> {
+  times.map(time => rate * time + if time.abs() == times.max() { bend } else { 0 })
 }
 
-test "each number of pairs is steady up to its edge, and a trend just past it" {
+test "with four moments, a rate of exactly 9.92 standard errors is steady" {
+  // This bend makes a standard error of 25 for each gap.
+  beats = [-4, -3, 3, 4]
+  gap = each(1..50)
+  times = beats.map(beat => beat * gap)
+  expect drift_through(times, bent_line(beats, 248, 250))?.trend == :steady
+  expect drift_through(times, bent_line(beats, 249, 250))?.trend == :falling_behind
+}
+
+test "each number of moments is steady up to its edge, and a trend just past it" {
   size = each(3..=25)
   (sign, trend) = each((1, Trend.falling_behind), (-1, Trend.running_ahead))
+  drums = each(1, 3)
+
+  // The last time is chosen so that the squares of one half's times add up to a square.
+  inner = List.filled_by(size / 2 - 1, k => max(3, 2 * k + 2))
+  half = inner + [max(1, inner.sum(time => time * time) / 2)]
+  moments = half + half.map(time => -time) + List.filled(size % 2, 0)
+  times = moments.flat_map(time => List.filled(drums, time))
 
   // The rate's standard error is 100,000 over the root of the size, so a square size gets exactly
   // to its edge.
-  times = [-1, 1] + List.filled(size - 2, 0)
-  middle = List.filled(size - 2, 100_000)
+  bend = 100_000 * half.sum(time => time * time).isqrt()
   edge = sign * ((1000 * hundredths_needed(size)).pow(2) / size).isqrt()
-  expect drift_through(times, [-edge, edge] + middle)?.trend == :steady
-  expect drift_through(times, [-edge - sign, edge + sign] + middle)?.trend == trend
+  expect drift_through(times, bent_line(times, edge, bend))?.trend == :steady
+  expect drift_through(times, bent_line(times, edge + sign, bend))?.trend == trend
 }
 
 test "offsets can be as large as times" {
   far = Int.max_value()
-  drift = drift_through([-far, -far, far, far], [far, far, -far, -far])
+  drums = each(1, 2, 5)
+  times = List.filled(drums, -far) + [0] + List.filled(drums, far)
+  drift = drift_through(times, times.map(time => -time))
   expect drift == Drift {
     trend: :running_ahead,
     rate: -1.0,

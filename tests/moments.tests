@@ -28,3 +28,21 @@ test "four pairs at two moments have no drift" {
   expect found.distance == 20 and found.pairs.size == 4
   expect found.drift() is none and "{found}".lines()[2] == "drift: unknown"
 }
+
+test "events one unit apart are separate moments, even if a stretch brings them together" {
+  stretch = each(1, 1_000_000)
+  found = compare(hits("kick", [0, 1, 2]), hits("kick", [0, 1, 2]), costs, stretch: :fixed(stretch))
+  expect found.drift() is not none
+}
+
+test "the means are exact, however many sizes the moments have" {
+  // Each mean is half of its moment's size. The sizes' least common multiple is past an i128.
+  var expected = List<Event>(), observed = List<Event>()
+  for size in 2..=200 by 2 {
+    expected.append(hits("kick", List.filled(size, 1000 * size)))
+    observed.append(hits("kick", List.filled_by(size, k => 1000 * size + k % 2 * size)))
+  }
+
+  drift = compare(expected, observed, Costs { shift: 1, unmatched: 200 }).drift()
+  expect drift?.trend == :falling_behind and drift?.rate == 0.0005 and drift?.total == 99.0
+}
