@@ -17,6 +17,7 @@ Offsets and costs are measured after the stretch and the delay.
 12. A missing event with an optional label costs nothing, and is still listed. An extra event has the usual price, whatever its label.
 13. Naming a label as optional never makes a distance larger.
 14. A call needn't name any optional labels. It then charges for every missing event, and takes no longer for having the choice.
+15. My drift's line counts each moment once, so with one pair at each, it's the line through the pairs. Doubling a hit, with another label at the same expected time and the same offset as its moment, never changes the trend, the rate or the total.
 
 ## Other rules
 - An expected time that doesn't fit in an Int at some allowed stretch is refused, even if that stretch wouldn't win, or the delay would bring the time back. A high that no step lands on isn't an allowed stretch.

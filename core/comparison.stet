@@ -41,8 +41,8 @@ pub fn Comparison.early(self) -> List<Pair> { @pairs.filter(pair => pair.offset 
 pub fn Comparison.on_time(self) -> List<Pair> { @pairs.filter(pair => pair.offset == 0) }
 pub fn Comparison.late(self) -> List<Pair> { @pairs.filter(pair => pair.offset > 0) }
 
-// How the pairs' offsets change over time. It's none if there are fewer than three pairs, or they
-// were all expected at one time. Events that have drifted too far to pair aren't part of it.
+// How the pairs' offsets change over time. It's none if they were expected at fewer than three
+// different times. Events that have drifted too far to pair aren't part of it.
 pub fn Comparison.drift(self) -> Drift? {
   fit(@pairs.map(pair => Point { time: pair.expected_time, offset: pair.offset }))
 }

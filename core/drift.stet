@@ -1,10 +1,13 @@
 // Summarizes how the offsets of a comparison's pairs change over time, by a least-squares line.
+//
+// Pairs that were expected at the same time are one moment, whose offset is the mean of theirs.
+// They tend to share one timing error, so counting each would make a line look surer than it is.
 
 import big { Integer }
 
 // A drift is only called one if it's over this many hundredths of a standard error, so that jitter
-// passes for it about 1% of the time. Up to 15 pairs, they're Student's t.
-table trend_threshold(pairs: Int) -> Int {
+// passes for it about 1% of the time. Up to 15 moments, they're Student's t.
+table trend_threshold(moments: Int) -> Int {
   3    => 6366
   4    => 992
   5    => 584
@@ -24,17 +27,18 @@ table trend_threshold(pairs: Int) -> Int {
 // Whether the observed events get later and later, or earlier and earlier.
 pub type Trend = steady | falling_behind | running_ahead
 
-// The line that best fits the pairs' offsets against their expected times.
+// The line that best fits the moments' offsets against their expected times.
 pub data Drift {
-  // It's steady unless `total` is over one unit of time, and stands out from the jitter.
+  // It's steady unless `total` is over one unit of time, and stands out from the moments' scatter.
   trend: Trend,
   // How much the offset grows per unit of expected time, as given. At 0.01, the observed intervals
   // are too long by 1% of the expected ones, on top of any stretch.
   rate: F64,
-  // How much the line rises from the first pair to the last.
+  // How much the line rises from the first moment to the last.
   total: F64,
+  // The mean of all the pairs' offsets.
   mean_offset: F64,
-  // The root mean square of the offsets' distances from the line.
+  // The root mean square of all the pairs' distances from the line.
   jitter: F64,
 }
 
@@ -47,56 +51,113 @@ pub Drift is Shown {
 
 pub data Point { time: Int, offset: Int }
 
-// It's none if the points are all at one time, or if there are fewer than three, since any two lie
-// on a line.
-pub fn fit(points: [Point]) -> Drift? {
-  if points.size < 3 { return none }
-  first = try points.min_by(point => point.time)
-  last = try points.max_by(point => point.time)
-  if first.time == last.time { return none }
+// What least squares needs to know of some times (t) and offsets (y). `ty` is the sum of t * y.
+type Sums { count: Int, t: Integer, y: Integer, tt: Integer, ty: Integer, yy: Integer }
+
+// The offset at time t is `(start + slope * t) / divisor`.
+type Line { start: Integer, slope: Integer, divisor: Integer }
+
+// It's none if there are fewer than three moments, since any two lie on a line.
+pub fn fit(take points: List<Point>) -> Drift? {
+  points.sort_by_int(point => point.time)  // A caller may have reordered a comparison's pairs.
+  moments = points.chunks_by(point => point.time)
+  if moments.size < 3 { return none }
+  span = Integer.from_i128(i128(points[points.size - 1].time) - points[0].time)
 
   // This stays in whole numbers up to each figure's last division. Whole offsets often put a line
   // exactly on the edge of a trend, where a float's rounding could tip it either way.
-  spread = covariation(points, point => point.time, point => point.time)
-  rise = covariation(points, point => point.time, point => point.offset)
-  variation = covariation(points, point => point.offset, point => point.offset)
+  pairs = sums_of(points, point => point.time, point => point.offset)
+  has_chords = moments.size < points.size
+  (means, scale) = if has_chords { sums_of_means(moments) } else { (pairs, Integer.from_int(1)) }
+  spread = means.tt.mul_int(means.count).sub(means.t.pow(2))
+  rise = means.ty.mul_int(means.count).sub(means.t.mul(means.y))
+  variation = means.yy.mul_int(means.count).sub(means.y.pow(2))
   misfit = variation.mul(spread).sub(rise.pow(2))
-  whole_rise = rise.mul(Integer.from_i128(i128(last.time) - first.time))
-  count = Integer.from_int(points.size)
+  line = Line {
+    start: means.y.mul(spread).sub(rise.mul(means.t)),
+    slope: rise.mul_int(means.count),
+    divisor: spread.mul(scale).mul_int(means.count),
+  }
 
   // A change of one unit can come from rounding times to whole numbers.
-  is_over_a_unit = whole_rise.abs().compare(spread) > 0
-  threshold = trend_threshold(points.size)
+  whole_rise = line.slope.mul(span)
+  is_over_a_unit = whole_rise.abs().compare(line.divisor) > 0
+  threshold = trend_threshold(means.count)
   stands_out =
-    rise.mul_int(100).pow(2).mul_int(points.size - 2).compare(misfit.mul_int(threshold.pow(2))) > 0
+    rise.mul_int(100).pow(2).mul_int(means.count - 2).compare(misfit.mul_int(threshold.pow(2))) > 0
   direction: Trend = if rise.negative { :running_ahead } else { :falling_behind }
   Drift {
     trend: if is_over_a_unit and stands_out { direction } else { :steady },
-    rate: ratio(rise, spread),
-    total: ratio(whole_rise, spread),
-    mean_offset: ratio(exact_sum(points, point => point.offset), count),
-    jitter: ratio(misfit, spread.mul(count.pow(2))).sqrt(),
+    rate: ratio(line.slope, line.divisor),
+    total: ratio(whole_rise, line.divisor),
+    mean_offset: ratio(pairs.y, Integer.from_int(pairs.count)),
+    jitter: line.mean_square_error(pairs).sqrt(),
   }
 }
 
-// The covariance of x and y, times the square of the number of points.
-fn covariation(points: [Point], x: fn(Point) -> Int, y: fn(Point) -> Int) -> Integer {
-  sum_x = exact_sum(points, point => x(point))
-  sum_y = exact_sum(points, point => y(point))
-  products = exact_sum(points, point => i128(x(point)) * y(point))
-  products.mul_int(points.size).sub(sum_x.mul(sum_y))
+// Sums the moments' mean offsets, each multiplied by a scale that makes them all whole, and returns
+// that scale too. Moments of one size are summed together, so that few steps need big numbers.
+fn sums_of_means(take moments: List<[Point]>) -> (Sums, Integer) {
+  moments.sort_by_int(moment => moment.size)
+  zero = Integer.from_int(0)
+  var sums = Sums { count: 0, t: zero, y: zero, tt: zero, ty: zero, yy: zero }
+  var scale = Integer.from_int(1)
+  for alike in moments.chunks_by(moment => moment.size) {
+    size = Integer.from_int(alike[0].size)
+    totals =
+      sums_of(alike, moment => moment[0].time, moment => moment.sum(point => i128(point.offset)))
+    sums = sums.scaled(size).add(totals.scaled(scale))
+    scale = scale.mul(size)
+  }
+
+  (sums, scale)
+}
+
+fn sums_of<T>(items: [T], t: pure fn(T) -> Int, y: pure fn(T) -> i128) -> Sums {
+  Sums {
+    count: items.size,
+    t: sum_of_products(items, item => t(item), _ => 1),
+    y: sum_of_products(items, item => y(item), _ => 1),
+    tt: sum_of_products(items, item => t(item), item => t(item)),
+    ty: sum_of_products(items, item => t(item), item => y(item)),
+    yy: sum_of_products(items, item => y(item), item => y(item)),
+  }
+}
+
+// The sums if each offset is multiplied by this factor.
+fn Sums.scaled(take self, factor: Integer) -> Sums {
+  Sums { ..self, y: @y.mul(factor), ty: @ty.mul(factor), yy: @yy.mul(factor.pow(2)) }
+}
+
+fn Sums.add(self, other: Sums) -> Sums {
+  Sums {
+    count: @count + other.count,
+    t: @t.add(other.t),
+    y: @y.add(other.y),
+    tt: @tt.add(other.tt),
+    ty: @ty.add(other.ty),
+    yy: @yy.add(other.yy),
+  }
+}
+
+// This multiplies out the sum of the squares of `start + slope * t - divisor * y`.
+fn Line.mean_square_error(self, sums: Sums) -> F64 {
+  scaled = sums.scaled(@divisor)
+  squares = @start.pow(2).mul_int(sums.count).add(@slope.pow(2).mul(sums.tt)).add(scaled.yy)
+  products = @start.mul(@slope).mul(sums.t).sub(@start.mul(scaled.y)).sub(@slope.mul(scaled.ty))
+  ratio(squares.add(products.mul_int(2)), @divisor.pow(2).mul_int(sums.count))
 }
 
 // Big numbers are slow, so terms are gathered in an i128 for as long as they fit.
-fn exact_sum(points: [Point], term_of: fn(Point) -> i128) -> Integer {
+fn sum_of_products<T>(items: [T], a: fn(T) -> i128, b: fn(T) -> i128) -> Integer {
   var total = Integer.from_int(0), batch = i128(0)
-  for point in points {
-    term = term_of(point)
-    if batch.checked_add(term) is some(sum) {
+  for item in items {
+    if a(item).checked_mul(b(item)) is some(term) and batch.checked_add(term) is some(sum) {
       batch = sum
     } else {
-      total = total.add(Integer.from_i128(batch))
-      batch = term
+      product = Integer.from_i128(a(item)).mul(Integer.from_i128(b(item)))
+      total = total.add(Integer.from_i128(batch)).add(product)
+      batch = 0
     }
   }
 

@@ -46,3 +46,10 @@ test "the means are exact, however many sizes the moments have" {
   drift = compare(expected, observed, Costs { shift: 1, unmatched: 200 }).drift()
   expect drift?.trend == :falling_behind and drift?.rate == 0.0005 and drift?.total == 99.0
 }
+
+test "a caller who reorders the pairs gets the same drift" {
+  var found = compare(kick_and_hat([0, 500, 1000]), kick_and_hat([-8, 503, 999]), costs)
+  drift = found.drift()
+  found.pairs.sort_by(pair => (pair.label[..], pair.cost))
+  expect found.drift() == drift
+}
