@@ -1,0 +1,67 @@
+// Checks that a search for the stretch spends no time on what can't change its answer, both in a
+// comparison and in a ranking.
+import cadence { Comparison, Costs, Delay, Event, Sequence, Stretch, compare, rank }
+
+// This leaves room for a busy machine. Work that's repeated at each stretch is well past it.
+const most_slowdown = 4
+
+type Job {
+  expected: List<Event>,
+  observed: List<Event>,
+  costs: Costs = Costs { shift: 1, unmatched: 50 },
+  delay: Delay = :fixed(0),
+  stretch: Stretch,
+}
+
+// Compares and then ranks, and returns the answer and how long both took.
+fn Job.run(self) -> (Comparison, Duration) {
+  stored = [Sequence { name: "", events: @expected }]
+  start = Clock.monotonic()
+  found = compare(@expected, @observed, @costs, @delay, @stretch)
+  ranking = rank(stored, @observed, @costs, @delay, stretch: @stretch)
+  taken = Clock.monotonic() - start
+  if ranking[0].comparison != found { panic("the ranking has another answer") }
+  (found, taken)
+}
+
+// The job should take about as long as the plain ones do together. A busy machine can slow any one
+// run, so it takes three slow ones to fail.
+fn check_pace(name: Str, job: Job, plain: [Job]) -> Comparison {
+  for _ in 0..3 {
+    var allowed = 0s
+    for other in plain { allowed += other.run().1 }
+
+    (found, taken) = job.run()
+    Log.line("{name}: {taken}, against {allowed}")
+    if taken <= allowed * most_slowdown { return found }
+  }
+
+  panic("the search is slow for {name}")
+}
+
+fn check_answer(found: Comparison, distance: Int, stretch: Int, pairs: Int) {
+  if (found.distance, found.stretch, found.delay, found.pairs.size)
+      != (distance, stretch, 0, pairs) {
+    panic("wrong answer: distance {found.distance} at stretch {found.stretch}")
+  }
+}
+
+fn beat(size: Int, gap: Int) -> List<Event> {
+  List.filled_by(size, k => Event { label: "t", time: gap * k })
+}
+
+fn check_free_shifts() {
+  for (low, best) in [(800_000, 1_000_000), (800_001, 1_000_001)] {
+    job = Job {
+      expected: beat(36_000, 100),
+      observed: beat(36_000, 101),
+      costs: Costs { shift: 0, unmatched: 50 },
+      stretch: :best_between(low, 1_250_000, 2),
+    }
+
+    found = check_pace("free shifts", job, [Job { ..job, stretch: :fixed(1_000_000) }])
+    check_answer(found, 0, best, 36_000)
+  }
+}
+
+fn main() { check_free_shifts() }
