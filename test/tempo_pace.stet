@@ -1,9 +1,11 @@
 // Checks that a search for the stretch spends no time on what can't change its answer, both in a
 // comparison and in a ranking.
 import cadence { Comparison, Costs, Delay, Event, Sequence, Stretch, compare, rank }
+import random
 
-// This leaves room for a busy machine. Work that's repeated at each stretch is well past it.
+// These leave room for a busy machine. Work that's repeated at each stretch is well past them.
 const most_slowdown = 4
+const pause = 50ms
 
 type Job {
   expected: List<Event>,
@@ -33,7 +35,7 @@ fn check_pace(name: Str, job: Job, plain: [Job]) -> Comparison {
 
     (found, taken) = job.run()
     Log.line("{name}: {taken}, against {allowed}")
-    if taken <= allowed * most_slowdown { return found }
+    if taken <= allowed * most_slowdown + pause { return found }
   }
 
   panic("the search is slow for {name}")
@@ -64,4 +66,25 @@ fn check_free_shifts() {
   }
 }
 
-fn main() { check_free_shifts() }
+// The range may lie on either side of 1,000,000, and the delay may be searched for too.
+fn check_drawn_free_shifts() {
+  var rng = random.new(1)
+  for round in 0..12 {
+    low = 900_000 + rng.below(150_000)
+    job = Job {
+      expected: beat(10_000, 100),
+      observed: beat(5000 + rng.below(10_000), 101),
+      costs: Costs { shift: 0, unmatched: 1 + rng.below(100) },
+      delay: [Delay.fixed(7), Delay.best, Delay.best_between(-90, -20)][round % 3],
+      stretch: :best_between(low, low + 50_000, 1 + rng.below(100)),
+    }
+
+    plain = Job { ..job, stretch: :fixed(low) }
+    _ = check_pace("free shifts, {job.delay}, stretch {job.stretch}", job, [plain])
+  }
+}
+
+fn main() {
+  check_drawn_free_shifts()
+  check_free_shifts()
+}

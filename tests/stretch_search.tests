@@ -39,6 +39,15 @@ test "only the stretches that a step lands on are tried" {
   expect tied.pairs.map(pair => pair.offset) == [0, 110]
 }
 
+test "with free shifts, any range gives its nearest stretch to 1,000,000, or the larger of two" {
+  low = each(999_992..=1_000_002)
+  high = low + each(0..12)
+  step = each(1..=6)
+  allowed = List.filled_by((high - low) / step + 1, k => low + k * step)
+  found = compare(taps([0, 9]), taps([5]), free, stretch: :best_between(low, high, step))
+  expect found.stretch == allowed.min_by(stretch => ((stretch - 1_000_000).abs(), -stretch))
+}
+
 test "a range includes its ends, and can't be empty" {
   expect compare(taps([0, 1000]), taps([0, 800]), costs, stretch: wide).stretch == 800_000
   expect compare(taps([0, 1000]), taps([0, 1250]), costs, stretch: wide).stretch == 1_250_000
