@@ -77,6 +77,14 @@ pub fn align(
 
   // Times only grow with the stretch, so they fit at each if they do at the last.
   origin = tempo.checked_origin(expected, last)
+  if costs.shift == 0 or first == last {
+    // No stretch saves more than another, so there's nothing to search for.
+    only = nearest_as_written(first, last, step)
+    proof tempo.stretching_keeps_order(tracks, expected, only)
+    tempo.set_stretch(edit tracks, expected, origin, only)
+    return Alignment { stretch: only, delay: search.best_delay(tracks, costs, low, high) }
+  }
+
   setup = Setup { expected, origin, costs, low, high, written: proof_only(tracks) }
   var best = setup.try_stretch(edit tracks, first), tried = first
   while tried < last {
@@ -109,6 +117,17 @@ pub fn align(
   }
 
   Alignment { stretch: best.stretch, delay: best.delay }
+}
+
+// Of the stretches that the steps land on, the nearest to 1,000,000, or the larger of two.
+fn nearest_as_written(first: Millionths, last: Millionths, step: Millionths) -> Millionths {
+  proved require first <= last, (last - first) % step == 0
+  claim wins_every_tie(result, :best_between(first, last, step))
+
+  if as_written <= first { return first }
+  if last <= as_written { return last }
+  past = (as_written - first) % step
+  as_written - past + if past < step - past { 0 } else { step }
 }
 
 // This doesn't itemize the pairing, so a stretch that loses can't fail with `:offset_too_large`.
