@@ -68,7 +68,12 @@ pub fn fit(take points: List<Point>) -> Drift? {
   // exactly on the edge of a trend, where a float's rounding could tip it either way.
   pairs = sums_of(points, point => point.time, point => point.offset)
   has_chords = moments.size < points.size
-  (means, scale) = if has_chords { sums_of_means(moments) } else { (pairs, Integer.from_int(1)) }
+  (means, scale) = if has_chords {
+    sums_of_means(moments)
+  } else {
+    (copy pairs, Integer.from_int(1))
+  }
+
   spread = means.tt.mul_int(means.count).sub(means.t.pow(2))
   rise = means.ty.mul_int(means.count).sub(means.t.mul(means.y))
   variation = means.yy.mul_int(means.count).sub(means.y.pow(2))
