@@ -84,7 +84,25 @@ fn check_drawn_free_shifts() {
   }
 }
 
+// The job has events that can't pair, and `lean` doesn't. They may add as much as one comparison.
+fn check_idle_events(name: Str, job: Job, lean: Job) -> Comparison {
+  check_pace(name, job, [lean, Job { ..job, stretch: :fixed(1_001_000) }])
+}
+
+fn check_a_million_other_labels() {
+  lean = Job {
+    expected: beat(3600, 1000),
+    observed: beat(3600, 1001),
+    stretch: :best_between(990_000, 1_010_000, 2),
+  }
+
+  others = List.filled_by(1_000_000, k => Event { label: "j{k}", time: 3 * k })
+  job = Job { ..lean, observed: lean.observed + others }
+  check_answer(check_idle_events("a million other labels", job, lean), 50_000_000, 1_001_000, 3600)
+}
+
 fn main() {
   check_drawn_free_shifts()
   check_free_shifts()
+  check_a_million_other_labels()
 }

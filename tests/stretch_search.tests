@@ -48,6 +48,13 @@ test "with free shifts, any range gives its nearest stretch to 1,000,000, or the
   expect found.stretch == allowed.min_by(stretch => ((stretch - 1_000_000).abs(), -stretch))
 }
 
+test "the stretch is measured from the earliest event, even if nothing can pair with it" {
+  expected = [Event { label: "start", time: 0 }] + taps([1000, 2000])
+  search = Stretch.best_between(900_000, 1_200_000, 10_000)
+  found = compare(expected, taps([1100, 2200]), costs, stretch: search)
+  expect found.stretch == 1_100_000 and found.distance == 50
+}
+
 test "a range includes its ends, and can't be empty" {
   expect compare(taps([0, 1000]), taps([0, 800]), costs, stretch: wide).stretch == 800_000
   expect compare(taps([0, 1000]), taps([0, 1250]), costs, stretch: wide).stretch == 1_250_000
