@@ -84,8 +84,14 @@ fn check_drawn_free_shifts() {
   }
 }
 
-// The job has events that can't pair, and `lean` doesn't. They may add as much as one comparison.
-fn check_idle_events(name: Str, job: Job, lean: Job) -> Comparison {
+// Adds events that can't pair to a job. They may add as much time as one comparison takes.
+fn check_idle_events(
+  name: Str,
+  lean: Job,
+  expected: [Event] = [],
+  observed: [Event] = [],
+) -> Comparison {
+  job = Job { ..lean, expected: lean.expected + expected, observed: lean.observed + observed }
   check_pace(name, job, [lean, Job { ..job, stretch: :fixed(1_001_000) }])
 }
 
@@ -97,12 +103,26 @@ fn check_a_million_other_labels() {
   }
 
   others = List.filled_by(1_000_000, k => Event { label: "j{k}", time: 3 * k })
-  job = Job { ..lean, observed: lean.observed + others }
-  check_answer(check_idle_events("a million other labels", job, lean), 50_000_000, 1_001_000, 3600)
+  found = check_idle_events("a million other labels", lean, observed: others)
+  check_answer(found, 50_000_000, 1_001_000, 3600)
+}
+
+fn check_each_kind_of_other_label() {
+  for delay in [Delay.fixed(0), Delay.best_between(-500, 500), Delay.best] {
+    stretch = Stretch.best_between(900_000, 1_100_000, 50)
+    lean = Job { expected: beat(10, 1000), observed: beat(10, 1001), delay, stretch }
+    for labels in [1, 300, 50_000] {
+      others = List.filled_by(50_000, k => Event { label: "j{k % labels}", time: k })
+      name = "{labels} other labels, {delay}"
+      _ = check_idle_events("{name}, expected", lean, expected: others)
+      _ = check_idle_events("{name}, observed", lean, observed: others)
+    }
+  }
 }
 
 fn main() {
   check_drawn_free_shifts()
   check_free_shifts()
+  check_each_kind_of_other_label()
   check_a_million_other_labels()
 }
