@@ -10,7 +10,7 @@ import ./tracks { Event, Track }
 
 pub data Alignment { stretch: Millionths, delay: Int }
 
-// What stays the same from one stretch to the next. `written` is the tracks as they were split.
+// What stays the same from one stretch to the next. `written` is the tracks before any stretch.
 type Setup {
   expected: [Event],
   origin: Int,
@@ -85,11 +85,13 @@ pub fn align(
     return Alignment { stretch: only, delay: search.best_delay(tracks, costs, low, high) }
   }
 
-  setup = Setup { expected, origin, costs, low, high, written: proof_only(tracks) }
-  var best = setup.try_stretch(edit tracks, first), tried = first
+  // Each stretch is tried on all of these, so an event that can't pair would slow every one.
+  var contenders = tracks.filter(track => track.can_pair())
+  setup = Setup { expected, origin, costs, low, high, written: proof_only(contenders) }
+  var best = setup.try_stretch(edit contenders, first), tried = first
   while tried < last {
     invariant stretch.allows(tried) and stretch.allows(best.stretch) and best.stretch <= tried
-    invariant tracks == setup.tracks_at(tried) and setup.gives(best)
+    invariant contenders == setup.tracks_at(tried) and setup.gives(best)
     invariant every other in first..=tried {
       if stretch.allows(other) and other != best.stretch {
         outranks(best.stretch, best.saving, other, setup.tracks_at(other), costs, low, high)
@@ -98,24 +100,16 @@ pub fn align(
 
     proof steps_skip_nothing(first, step, tried, last)
     proof tempo.only_the_last_retiming_counts(
-      old tracks,
+      setup.written,
       stretched(expected, tried),
       stretched(expected, tried + step),
     )
     tried += step
-    trial = setup.try_stretch(edit tracks, tried)
+    trial = setup.try_stretch(edit contenders, tried)
     if trial.merit() > best.merit() { best = trial }
   }
 
-  proof tempo.only_the_last_retiming_counts(
-    old tracks,
-    stretched(expected, tried),
-    stretched(expected, best.stretch),
-  )
-  if best.stretch != tried {
-    tempo.set_stretch(edit tracks, expected, origin, best.stretch)
-  }
-
+  tempo.set_stretch(edit tracks, expected, origin, best.stretch)
   Alignment { stretch: best.stretch, delay: best.delay }
 }
 
