@@ -120,9 +120,23 @@ fn check_each_kind_of_other_label() {
   }
 }
 
+fn check_a_long_log() {
+  log = beat(1_000_000, 10_010)
+  lean = Job {
+    expected: beat(360, 10_000),
+    observed: log[..500],
+    delay: :best_between(-500, 500),
+    stretch: :best_between(900_000, 1_100_000, 2),
+  }
+
+  found = check_idle_events("a long log", lean, observed: log[500..])
+  check_answer(found, 49_982_000, 1_001_000, 360)
+}
+
 fn main() {
   check_drawn_free_shifts()
   check_free_shifts()
   check_each_kind_of_other_label()
   check_a_million_other_labels()
+  check_a_long_log()
 }

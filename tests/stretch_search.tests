@@ -55,6 +55,12 @@ test "the stretch is measured from the earliest event, even if nothing can pair 
   expect found.stretch == 1_100_000 and found.distance == 50
 }
 
+test "an event that's only just within reach at the last stretch and delay is paired" {
+  search = Stretch.best_between(900_000, 1_200_000, 100_000)
+  found = compare(taps([0, 1000]), taps([500, 1799]), costs, :best_between(-500, 500), search)
+  expect found.distance == 99 and found.stretch == 1_200_000 and found.delay == 500
+}
+
 test "a range includes its ends, and can't be empty" {
   expect compare(taps([0, 1000]), taps([0, 800]), costs, stretch: wide).stretch == 800_000
   expect compare(taps([0, 1000]), taps([0, 1250]), costs, stretch: wide).stretch == 1_250_000
