@@ -133,10 +133,59 @@ fn check_a_long_log() {
   check_answer(found, 49_982_000, 1_001_000, 360)
 }
 
+// Events at drawn times from `start` to before `end`.
+fn crowd(start: Int, end: Int, labels: [Text] = ["t"]) -> List<Event> {
+  var rng = random.new(start)
+  List.filled_by(200_000, k => Event {
+    label: labels[k % labels.size],
+    time: start + rng.below(end - start),
+  })
+}
+
+fn check_each_kind_of_far_event() {
+  // Each step moves the second passage by a million, which is far more than its length.
+  late = 10_000_000_000
+  passages =
+    beat(20, 1000) + beat(300, 1000).map(event => Event { ..event, time: late + event.time })
+  for delay in [Delay.fixed(0), Delay.best_between(-500, 500)] {
+    stretch = Stretch.best_between(900_000, 1_100_000, 100)
+    lean = Job { expected: copy passages, observed: copy passages, delay, stretch }
+    for (place, start, end) in [
+      ("before the start", -late, -600),
+      ("in a pause", 30_000, late / 2),
+      ("between two steps", late + 400_000, late + 900_000),
+      ("after the end", 2 * late, 3 * late),
+    ] {
+      _ = check_idle_events("events {place}, {delay}", lean, observed: crowd(start, end))
+    }
+
+    // Without their far partners, these would have a label that only one side has.
+    for count in [1, 50_000] {
+      labels = List.filled_by(count, k => "j{k}")
+      name = "{count} labels that are only observed far away, {delay}"
+      _ = check_idle_events(name, lean, crowd(0, late, labels), crowd(2 * late, 3 * late, labels))
+    }
+  }
+}
+
+// The times are so fine that each step moves each beat by a multiple of 100,000, and the noise is
+// all between those multiples.
+fn check_noise_between_steps() {
+  beats = beat(1000, 1_000_000_000)
+  noise = List.filled_by(1_000_000, k => Event { label: "t", time: 1_000_000 * k + 50_000 })
+  for delay in [Delay.fixed(0), Delay.best_between(-500, 500)] {
+    stretch = Stretch.best_between(900_000, 1_100_000, 100)
+    lean = Job { expected: copy beats, observed: copy beats, delay, stretch }
+    _ = check_idle_events("noise between the steps, {delay}", lean, observed: noise)
+  }
+}
+
 fn main() {
   check_drawn_free_shifts()
   check_free_shifts()
   check_each_kind_of_other_label()
   check_a_million_other_labels()
+  check_each_kind_of_far_event()
+  check_noise_between_steps()
   check_a_long_log()
 }

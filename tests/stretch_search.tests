@@ -1,6 +1,6 @@
 import cadence { Comparison, Costs, Delay, Event, Stretch, compare }
 import random
-import ../core/model { scatter, some_costs, stretch_by_hand, taps, textbook }
+import ../core/model { scatter, some_costs, some_labels, stretch_by_hand, taps, textbook }
 
 const costs = Costs { shift: 1, unmatched: 50 }
 const free = Costs { shift: 0, unmatched: 50 }
@@ -61,6 +61,19 @@ test "an event that's only just within reach at the last stretch and delay is pa
   expect found.distance == 99 and found.stretch == 1_200_000 and found.delay == 500
 }
 
+test "an event at the edge of reach decides the search, and one just past it doesn't" {
+  (due, sign, stretch) = each((900, -1, 900_000), (1200, 1, 1_200_000))
+  optional: List<Str> = each([], ["tap"])
+  edge = due + sign * (30 + if optional.is_empty() { 99 } else { 49 })
+  expected = [Event { label: "start", time: 0 }] + taps([1000])
+  search = Stretch.best_between(900_000, 1_200_000, 100_000)
+  for (time, best) in [(edge, (stretch, sign * 30)), (edge + sign, (1_000_000, 0))] {
+    observed = taps([-9000, time, 9000])
+    found = compare(expected, observed, costs, :best_between(-30, 30), search, optional)
+    expect (found.stretch, found.delay) == best
+  }
+}
+
 test "a range includes its ends, and can't be empty" {
   expect compare(taps([0, 1000]), taps([0, 800]), costs, stretch: wide).stretch == 800_000
   expect compare(taps([0, 1000]), taps([0, 1250]), costs, stretch: wide).stretch == 1_250_000
@@ -99,6 +112,13 @@ test "an offset that doesn't fit is only refused at the stretch that's taken" {
   expect compare(expected, observed, free, stretch: slower) fails :offset_too_large
 }
 
+// Each trial is a distance, a stretch and a delay.
+fn best_of(trials: [(Int, Int, Int)]) -> (Int, Int, Int)? {
+  trials.min_by(((distance, stretch, lag)) => {
+    (distance, (stretch - 1_000_000).abs(), -stretch, lag.abs(), -lag)
+  })
+}
+
 test "the search agrees with trying each stretch and each delay" (seed: Int) {
   var rng = random.new(seed)
   expected = scatter(edit rng, 6, 20, 2)
@@ -120,12 +140,32 @@ test "the search agrees with trying each stretch and each delay" (seed: Int) {
       }
     }
 
-    best = trials.min_by(((distance, stretch, lag)) => {
-      (distance, (stretch - 1_000_000).abs(), -stretch, lag.abs(), -lag)
-    })
-
     found = compare(expected, observed, prices, delay, :best_between(low, high, step))
-    expect (found.distance, found.stretch, found.delay) == best
+    expect (found.distance, found.stretch, found.delay) == best_of(trials)
     expect found == compare(expected, observed, prices, delay, :fixed(found.stretch))
   }
+}
+
+test "the search agrees with trying each, when most observed events are out of reach" (seed: Int) {
+  var rng = random.new(seed)
+  expected = scatter(edit rng, 4, 200, 2)
+  observed = scatter(edit rng, 50, 300, 2)
+  prices = Costs { shift: 1 + rng.below(3), unmatched: 1 + rng.below(6) }
+  optional = some_labels(edit rng)
+  low = 700_000 + rng.below(400_000)
+  step = 1 + rng.below(200_000)
+  from = rng.below(40) - 20
+  to = from + rng.below(4)
+
+  var trials = List<(Int, Int, Int)>()
+  for stretch in low..=low + 2 * step by step {
+    due = stretch_by_hand(expected, stretch) else panic("the times are small")
+    for lag in from..=to {
+      trials.push((textbook(due, observed, prices, lag, optional), stretch, lag))
+    }
+  }
+
+  search = Stretch.best_between(low, low + 2 * step, step)
+  found = compare(expected, observed, prices, :best_between(from, to), search, optional)
+  expect (found.distance, found.stretch, found.delay) == best_of(trials)
 }
