@@ -4,6 +4,7 @@ part proofs/alignment
 
 import ./costs { Costs }
 import ./grid { grid_of, most_saved }
+import ./reach { Leeway }
 import ./search
 import ./tempo { Millionths, Stretch, all_fit, as_written, origin_of, retimed, stretched }
 import ./tracks { Event, Track }
@@ -86,7 +87,7 @@ pub fn align(
   }
 
   // Each stretch is tried on all of these, so an event that can't pair would slow every one.
-  var contenders = tracks.filter(track => track.can_pair())
+  var contenders = reach.contenders(tracks, costs, Leeway { origin, first, last, step, low, high })
   setup = Setup { expected, origin, costs, low, high, written: proof_only(contenders) }
   var best = setup.try_stretch(edit contenders, first), tried = first
   while tried < last {

@@ -168,16 +168,38 @@ fn check_each_kind_of_far_event() {
   }
 }
 
-// The times are so fine that each step moves each beat by a multiple of 100,000, and the noise is
-// all between those multiples.
+// The times are so fine that each step moves each beat by a multiple of 10,000, and the noise is
+// all between those multiples. About 100 beats step over each noise event, and checking them takes
+// as long as a few comparisons do, however fine the step is.
 fn check_noise_between_steps() {
   beats = beat(1000, 1_000_000_000)
-  noise = List.filled_by(1_000_000, k => Event { label: "t", time: 1_000_000 * k + 50_000 })
-  for delay in [Delay.fixed(0), Delay.best_between(-500, 500)] {
-    stretch = Stretch.best_between(900_000, 1_100_000, 100)
+  noise = List.filled_by(300_000, k => Event { label: "t", time: 3_000_000 * k + 5000 })
+  for (delay, step) in [
+    (Delay.fixed(0), 100),
+    (Delay.fixed(0), 10),
+    (Delay.best_between(-500, 500), 100),
+  ] {
+    stretch = Stretch.best_between(900_000, 1_100_000, step)
     lean = Job { expected: copy beats, observed: copy beats, delay, stretch }
-    _ = check_idle_events("noise between the steps, {delay}", lean, observed: noise)
+    job = Job { ..copy lean, observed: copy beats + copy noise }
+    comparisons = List.filled(4, Job { ..copy job, stretch: :fixed(1_001_000) })
+    _ = check_pace("noise between steps of {step}, {delay}", job, [lean] + comparisons)
   }
+}
+
+// Bursts are only quick in the longer list, which this wouldn't be without its far events.
+fn check_bursts() {
+  singles = crowd(0, 1 << 30)
+  plain = Job {
+    expected: singles[..1000],
+    observed: singles[1000..2000],
+    delay: :best_between(-(1 << 30), 1 << 30),
+    stretch: :best_between(1_000_000, 1_000_001, 1),
+  }
+
+  starts = singles[1000..1033] + [Event { label: "t", time: 1 << 40 }]
+  job = Job { ..plain, observed: starts.flat_map(start => List.filled(30, start)) }
+  _ = check_pace("bursts, of which one is out of reach", job, [plain])
 }
 
 fn main() {
@@ -188,4 +210,5 @@ fn main() {
   check_each_kind_of_far_event()
   check_noise_between_steps()
   check_a_long_log()
+  check_bursts()
 }
