@@ -12,14 +12,7 @@ import ./tracks { Event, Track }
 pub data Alignment { stretch: Millionths, delay: Int }
 
 // What stays the same from one stretch to the next. `written` is the tracks before any stretch.
-type Setup {
-  expected: [Event],
-  origin: Int,
-  costs: Costs,
-  low: Int,
-  high: Int,
-  written: ProofOnly<List<Track>>,
-}
+type Setup { expected: [Event], costs: Costs, leeway: Leeway, written: ProofOnly<List<Track>> }
 
 type Trial { stretch: Millionths, delay: Int, saving: Int }
 
@@ -65,9 +58,7 @@ pub fn align(
     }
   }
 
-  claim if succeeds and costs.shift == 0 { wins_every_tie(result.stretch, stretch) } by {
-    every_stretch_ties(old tracks, expected, costs, result.delay)
-  }
+  claim if succeeds and costs.shift == 0 { wins_every_tie(result.stretch, stretch) }
 
   (first, last, step) = tempo.checked_steps(stretch)
   if first == as_written and last == as_written {
@@ -82,34 +73,16 @@ pub fn align(
     // No stretch saves more than another, so there's nothing to search for.
     only = nearest_as_written(first, last, step)
     proof tempo.stretching_keeps_order(tracks, expected, only)
+    proof every_stretch_ties(tracks, expected, costs)
     tempo.set_stretch(edit tracks, expected, origin, only)
     return Alignment { stretch: only, delay: search.best_delay(tracks, costs, low, high) }
   }
 
-  // Each stretch is tried on all of these, so an event that can't pair would slow every one.
-  var contenders = reach.contenders(tracks, costs, Leeway { origin, first, last, step, low, high })
-  setup = Setup { expected, origin, costs, low, high, written: proof_only(contenders) }
-  var best = setup.try_stretch(edit contenders, first), tried = first
-  while tried < last {
-    invariant stretch.allows(tried) and stretch.allows(best.stretch) and best.stretch <= tried
-    invariant contenders == setup.tracks_at(tried) and setup.gives(best)
-    invariant every other in first..=tried {
-      if stretch.allows(other) and other != best.stretch {
-        outranks(best.stretch, best.saving, other, setup.tracks_at(other), costs, low, high)
-      }
-    }
-
-    proof steps_skip_nothing(first, step, tried, last)
-    proof tempo.only_the_last_retiming_counts(
-      setup.written,
-      stretched(expected, tried),
-      stretched(expected, tried + step),
-    )
-    tried += step
-    trial = setup.try_stretch(edit contenders, tried)
-    if trial.merit() > best.merit() { best = trial }
-  }
-
+  leeway = Leeway { origin, first, last, step, low, high }
+  contenders = reach.contenders(tracks, costs, leeway, proof_only(expected))
+  setup = Setup { expected, costs, leeway, written: proof_only(contenders) }
+  best = setup.best_trial(contenders)
+  proof equal_savings_share_a_winner(setup, Setup { ..setup, written: proof_only(tracks) }, best)
   tempo.set_stretch(edit tracks, expected, origin, best.stretch)
   Alignment { stretch: best.stretch, delay: best.delay }
 }
@@ -125,16 +98,40 @@ fn nearest_as_written(first: Millionths, last: Millionths, step: Millionths) -> 
   as_written - past + if past < step - past { 0 } else { step }
 }
 
+fn Setup.best_trial(self, take tracks: List<Track>) -> Trial {
+  proved require tracks == @written, tempo.are_as_written(tracks, @expected)
+  proved require @leeway.suits(@expected), @leeway.allows(@leeway.last)
+  claim @is_best_up_to(@leeway.last, result)
+
+  Leeway { first, last, step, .. } = @leeway
+  var best = @try_stretch(edit tracks, first), tried = first
+  while tried < last {
+    invariant @leeway.allows(tried) and tracks == @tracks_at(tried) and @is_best_up_to(tried, best)
+
+    proof steps_skip_nothing(first, step, tried, last)
+    proof tempo.only_the_last_retiming_counts(
+      @written,
+      stretched(@expected, tried),
+      stretched(@expected, tried + step),
+    )
+    tried += step
+    trial = @try_stretch(edit tracks, tried)
+    if trial.merit() > best.merit() { best = trial }
+  }
+
+  best
+}
+
 // This doesn't itemize the pairing, so a stretch that loses can't fail with `:offset_too_large`.
 fn Setup.try_stretch(self, edit tracks: [Track], stretch: Millionths) -> Trial {
   proved require tempo.are_as_written(@written, @expected)
-  proved require @origin == origin_of(@expected), all_fit(@expected, stretch)
+  proved require @leeway.origin == origin_of(@expected), all_fit(@expected, stretch)
   proved require retimed(tracks, stretched(@expected, stretch)) == @tracks_at(stretch)
   claim tracks == @tracks_at(stretch) and result.stretch == stretch and @gives(result)
 
-  tempo.set_stretch(edit tracks, @expected, @origin, stretch)
+  tempo.set_stretch(edit tracks, @expected, @leeway.origin, stretch)
   proof tempo.stretching_keeps_order(@written, @expected, stretch)
-  delay = search.best_delay(tracks, @costs, @low, @high)
+  delay = search.best_delay(tracks, @costs, @leeway.low, @leeway.high)
   Trial { stretch, delay, saving: search.saving_at(tracks, @costs, delay) }
 }
 
@@ -147,9 +144,29 @@ spec fn Setup.tracks_at(self, stretch: Int) -> List<Track> {
 // Whether the trial has the best delay for its stretch, and what that saves.
 spec fn Setup.gives(self, trial: Trial) -> Bool {
   moved = @tracks_at(trial.stretch)
-  search.is_winner(trial.delay, moved, @costs, @low, @high)
+  search.is_winner(trial.delay, moved, @costs, @leeway.low, @leeway.high)
     and trial.saving == most_saved(moved, @costs, trial.delay)
-    and (@costs.shift > 0 or trial.delay == max(@low, min(@high, 0)))
+    and (@costs.shift > 0 or trial.delay == max(@leeway.low, min(@leeway.high, 0)))
+}
+
+// Whether the trial beats each other allowed stretch, up to the one that's been tried.
+spec fn Setup.is_best_up_to(self, tried: Int, best: Trial) -> Bool {
+  @leeway.allows(best.stretch)
+    and best.stretch <= tried
+    and @gives(best)
+    and every other in @leeway.first..=tried {
+      if @leeway.allows(other) and other != best.stretch {
+        outranks(
+          best.stretch,
+          best.saving,
+          other,
+          @tracks_at(other),
+          @costs,
+          @leeway.low,
+          @leeway.high,
+        )
+      }
+    }
 }
 
 // Whether a stretch with this saving beats another, whose tracks are `rival`, at every delay.

@@ -1,9 +1,11 @@
 // Leaves out the events that a search for the stretch can never pair, so that it needn't visit them
 // at each stretch.
 
+part proofs/reach
+
 import ./costs { Costs }
 import ./tempo { Millionths, as_written, due_time }
-import ./tracks { Mark, Track }
+import ./tracks { Event, Mark, Track }
 
 // Where a search can move the expected events: by a stretch from `first` to `last`, which leaves
 // `origin` in place, and then by a delay from `low` to `high`.
@@ -16,15 +18,63 @@ pub data Leeway {
   high: Int,
 }
 
+pub spec fn Leeway.allows(self, stretch: Int) -> Bool {
+  @first <= stretch <= @last and (stretch - @first) % @step == 0
+}
+
+pub spec fn Leeway.suits(self, expected: [Event]) -> Bool {
+  @origin == origin_of(expected) and every stretch in 1..=@last { all_fit(expected, stretch) }
+}
+
+// Whether two lists of tracks save the same at each allowed stretch and delay.
+pub spec fn Leeway.saves_as_much(
+  self,
+  kept: [Track],
+  tracks: [Track],
+  expected: [Event],
+  costs: Costs,
+) -> Bool {
+  every stretch: Int {
+    every delay in @low..=@high {
+      if @allows(stretch) {
+        due = stretched(expected, stretch)
+        most_saved(retimed(kept, due), costs, delay)
+          == most_saved(retimed(tracks, due), costs, delay)
+      }
+    }
+  }
+}
+
 // Checking an observed event against one expected one takes about as long as keeping it for this
 // many stretches. This only affects speed.
 const stretches_per_check = 2
 
 // The tracks that can pair, without the observed events that are out of reach.
-pub fn contenders(tracks: [Track], costs: Costs, leeway: Leeway) -> List<Track> {
+pub fn contenders(
+  tracks: [Track],
+  costs: Costs,
+  leeway: Leeway,
+  expected: ProofOnly<[Event]>,
+) -> List<Track> {
+  proved require costs.shift > 0, leeway.suits(expected), are_as_written(tracks, expected)
+  claim are_as_written(result, expected) and leeway.saves_as_much(result, tracks, expected, costs)
+
   var kept = List<Track>()
-  for track in tracks {
+  for at, track in tracks {
+    invariant are_as_written(kept, expected)
+    invariant leeway.saves_as_much(kept, tracks[..at], expected, costs)
+
     observed = leeway.partners(track, costs)
+    proof trimming_loses_nothing(
+      leeway,
+      kept,
+      tracks[..at],
+      track,
+      Track { ..track, observed },
+      expected,
+      costs,
+    )
+    prove tracks[..at + 1] == tracks[..at] + [track]
     if not observed.is_empty() { kept.push(Track { ..track, observed }) }
   }
 
@@ -33,6 +83,11 @@ pub fn contenders(tracks: [Track], costs: Costs, leeway: Leeway) -> List<Track> 
 
 // The observed marks that a search needs.
 fn Leeway.partners(self, track: Track, costs: Costs) -> List<Mark> {
+  proved require costs.shift > 0,
+    track.is_sorted(),
+    every mark in track.expected { @origin <= mark.time }
+  claim @keeps_near_ones(result, track, reach_of(track, costs))
+
   if not track.can_pair() { return [] }
   reach = costs.weights().for_label(track.is_optional).reach()
   near = @within_reach(track, reach)
@@ -47,20 +102,37 @@ fn Leeway.partners(self, track: Track, costs: Costs) -> List<Mark> {
 
 // The observed marks that an expected one may come this near to, and the first `spare` in any case.
 fn Leeway.within_reach(self, track: Track, reach: Int, spare: Size = 0) -> List<Mark> {
+  proved require track.is_sorted(), every mark in track.expected { @origin <= mark.time }
+  claim @keeps_near_ones(result, track, reach)
+
   var near = List<Mark>()
   var start = 0  // The expected marks before this are too early, even at the last stretch.
   var landing = i128.min_value()
   for at, seen in track.observed {
+    invariant 0 <= start <= track.expected.size and are_in_order(near)
+    invariant @near_ones(near, track.expected, reach)
+      == @near_ones(track.observed[..at], track.expected, reach)
+    invariant if track.observed.get(at) is some(next) {
+      (every mark in near { mark.time <= next.time })
+        and @avoids(track.expected, next.time - @high - reach, landing)
+        and @fall_short(track.expected[..start], next.time - @high - reach)
+    }
+
     from = i128(seen.time) - @high - reach
     to = i128(seen.time) - @low + reach
     if landing < from {
       while track.expected.get(start) is some(mark) and due_time(mark.time, @origin, @last) < from {
+        invariant 0 <= start <= track.expected.size and @fall_short(track.expected[..start], from)
+
+        proof early_mark_stays_early(self, mark.time)
         start += 1
       }
 
       landing = @next_landing(track.expected[start..], from, to)
     }
 
+    prove @avoids(track.expected, from, landing)
+    prove landing <= to or @is_far(seen.time, track.expected, reach)
     if landing <= to or at < spare { near.push(seen) }
   }
 
@@ -71,14 +143,24 @@ fn Leeway.within_reach(self, track: Track, reach: Int, spare: Size = 0) -> List<
 // for `from` once one lands by `to`, or if so many pass by that keeping an event is quicker than
 // checking.
 fn Leeway.next_landing(self, marks: [Mark], from: i128, to: i128) -> i128 {
+  proved require are_in_order(marks), every mark in marks { @origin <= mark.time }
+  claim @avoids(marks, from, result)
+
   most_checks = (@last - @first) / @step / stretches_per_check
   if marks.get(most_checks) is some(mark) and @lead(mark.time, from) < 0 { return from }
 
   var least = i128.max_value()
-  for mark in marks {
+  for at, mark in marks {
+    invariant least >= 0 and @avoids(marks[..at], from, from + least / as_written)
+
     lead = @lead(mark.time, from)
-    if lead >= 0 { return from + min(least, lead) / as_written }  // The rest are later still.
+    if lead >= 0 {
+      proof later_marks_stay_later(self, marks[at..], mark.time, from, from + lead / as_written)
+      return from + min(least, lead) / as_written
+    }
+
     least = min(least, lead.floor_mod((i128(mark.time) - @origin) * @step))
+    proof steps_pass_over(self, mark.time, from, lead)
     if least < (to + 1 - from) * as_written { return from }
   }
 

@@ -33,7 +33,7 @@ fn kept(
   leeway: Leeway,
   optional: [Text],
 ) -> Set<Int> {
-  tracks = contenders(split(expected, observed, optional), costs, leeway)
+  tracks = contenders(split(expected, observed, optional), costs, leeway, proof_only(expected))
   Set.of(tracks.flat_map(track => track.observed.map(mark => Int(mark.index))))
 }
 
