@@ -33,4 +33,17 @@ fn check_a_minute() {
   }
 }
 
-fn main() { check_a_minute() }
+fn check_each_step() {
+  for error in [5, 20] {
+    for column, step in advised_steps(error) {
+      length = 1000 * [2, 10, 60, 600, 3600][column]
+      if (1_000_000 - 800_000) % step != 0 { panic("a step of {step} skips 1,000,000") }
+      if length * step > 2_000_000 * error { panic("a step of {step} can be over {error} ms out") }
+    }
+  }
+}
+
+fn main() {
+  check_each_step()
+  check_a_minute()
+}
