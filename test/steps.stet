@@ -6,7 +6,7 @@ const readme: Str = embed "../README.md"
 
 // The steps that the table advises for an error of this many milliseconds, one for each length.
 fn advised_steps(error: Int) -> List<Int> {
-  row = readme.lines().first_where(line => line.starts_with("| Largest step for {error} ms |"))
+  row = readme.lines().first_where(line => line.starts_with("| Step for {error} ms |"))
     else panic("README.md has a row for {error} ms")
   row.split('|').filter_map(cell => cell.trim().replace(",", "").to_int())
 }
