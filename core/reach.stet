@@ -61,7 +61,7 @@ pub fn contenders(
 
   var kept = List<Track>()
   for at, track in tracks {
-    invariant are_as_written(kept, expected)
+    // Nothing that's been left out so far could have saved anything.
     invariant leeway.saves_as_much(kept, tracks[..at], expected, costs)
 
     observed = leeway.partners(track, costs)
@@ -74,7 +74,6 @@ pub fn contenders(
       expected,
       costs,
     )
-    prove tracks[..at + 1] == tracks[..at] + [track]
     if not observed.is_empty() { kept.push(Track { ..track, observed }) }
   }
 
@@ -107,7 +106,7 @@ fn Leeway.within_reach(self, track: Track, reach: Int, spare: Size = 0) -> List<
 
   var near = List<Mark>()
   var start = 0  // The expected marks before this are too early, even at the last stretch.
-  var landing = i128.min_value()
+  var landing = i128.min_value()  // No expected mark lands from `from` to before this.
   for at, seen in track.observed {
     invariant 0 <= start <= track.expected.size and are_in_order(near)
     invariant @near_ones(near, track.expected, reach)
@@ -124,7 +123,6 @@ fn Leeway.within_reach(self, track: Track, reach: Int, spare: Size = 0) -> List<
       while track.expected.get(start) is some(mark) and due_time(mark.time, @origin, @last) < from {
         invariant 0 <= start <= track.expected.size and @fall_short(track.expected[..start], from)
 
-        proof early_mark_stays_early(self, mark.time)
         start += 1
       }
 

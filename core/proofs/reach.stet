@@ -69,8 +69,6 @@ proof fn steps_pass_over(leeway: Leeway, time: Int, from: Int, lead: Int) {
     }
   } by {
     steps = (stretch - leeway.first) / leeway.step
-    prove stretch == leeway.first + steps * leeway.step
-    prove (time - leeway.origin) * stretch == (time - leeway.origin) * leeway.first + steps * stride
     remainder_is_least(lead, stride, steps)
   }
 }
@@ -84,16 +82,6 @@ proof fn later_marks_stay_later(leeway: Leeway, marks: [Mark], time: Int, from: 
   require leeway.origin <= time, every mark in marks { time <= mark.time }
   require until <= stretched_time(time, leeway.origin, leeway.first)
   claim leeway.avoids(marks, from, until)
-}
-
-proof fn early_mark_stays_early(leeway: Leeway, time: Int) {
-  require leeway.origin <= time
-  claim every stretch: Int {
-    if leeway.allows(stretch) {
-      stretched_time(time, leeway.origin, stretch)
-        <= stretched_time(time, leeway.origin, leeway.last)
-    }
-  }
 }
 
 // One more track is either left out, or kept with these observed marks.
@@ -122,15 +110,8 @@ proof fn trimming_loses_nothing(
       }
     }
   } by {
-    due = stretched(expected, stretch)
-    whole = retimed([track], due)[0]
-    lean = retimed([trimmed], due)[0]
     far_marks_save_nothing(leeway, track, expected, costs, stretch, delay)
     far_marks_save_nothing(leeway, trimmed, expected, costs, stretch, delay)
-    prove grid_of(whole, costs.weights(), delay).best_of_all()
-      == grid_of(lean, costs.weights(), delay).best_of_all()
-    prove retimed(done + [track], due) == retimed(done, due) + [whole]
-    prove retimed(kept + [trimmed], due) == retimed(kept, due) + [lean]
   }
 }
 
@@ -158,14 +139,7 @@ proof fn far_marks_save_nothing(
       }
     }
   } by {
-    prove moved.expected[i].time == stretched_time(track.expected[i].time, leeway.origin, stretch)
     gap = track.observed[j].time - moved.expected[i].time - delay
-    prove leeway.skips(
-      track.expected[i].time,
-      track.observed[j].time - leeway.high - reach,
-      track.observed[j].time - leeway.low + reach + 1,
-    )
-    prove max(gap, -gap) > reach
     prove max(gap, -gap) * costs.shift >= cells.full_saving
   }
 
@@ -201,22 +175,8 @@ proof fn idle_columns_can_go(
   claim cells.best(i, j) == fewer.best(i, marks[..j].filter(is_kept).size)
 
   if i > 0 and j > 0 {
-    kept_mark_follows_those_before(marks, is_kept, j - 1)
     idle_columns_can_go(cells, marks, shift, is_kept, i - 1, j)
     idle_columns_can_go(cells, marks, shift, is_kept, i, j - 1)
     idle_columns_can_go(cells, marks, shift, is_kept, i - 1, j - 1)
   }
-}
-
-proof fn kept_mark_follows_those_before(marks: [Mark], is_kept: fn(Mark) -> Bool, at: Int) {
-  require 0 <= at < marks.size
-
-  spec before = marks[..at].filter(is_kept).size
-  claim marks[..at + 1].filter(is_kept).size
-    == before + Int(is_kept(marks[at]))
-    <= marks.filter(is_kept).size
-  claim if is_kept(marks[at]) { marks.filter(is_kept).get(before) == marks[at] }
-
-  prove marks == marks[..at + 1] + marks[at + 1..]
-  filter_join(marks[..at + 1], marks[at + 1..], is_kept)
 }
