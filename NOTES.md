@@ -1,5 +1,8 @@
 # Notes
 
+## Open questions about the spec
+- **Are two exceptions to rule 16 acceptable?** An observed event that the steps jump over costs a check for each expected event that does so. A million of those, each jumped by 100 beats, add about 1 s to a search and 0.15 s to one comparison. And a few far events stay in a search if dropping them would make a list with bursts the shorter one, which can be 100 times slower. README.md's section on speed gives both.
+
 ## Rules that must always hold
 Offsets and costs are measured after the stretch and the delay.
 
@@ -18,6 +21,7 @@ Offsets and costs are measured after the stretch and the delay.
 13. Naming a label as optional never makes a distance larger.
 14. A call needn't name any optional labels. It then charges for every missing event, and takes no longer for having the choice.
 15. My drift's line counts each moment once, so with one pair at each, it's the line through the pairs. Doubling a hit, with another label at the same expected time and the same offset as its moment, never changes the trend, the rate or the total.
+16. An event whose label the other side lacks, or an observed one that's out of reach at every allowed stretch and delay, adds about as much time to a search as to one comparison, however many stretches I allow.
 
 ## Other rules
 - An expected time that doesn't fit in an Int at some allowed stretch is refused, even if that stretch wouldn't win, or the delay would bring the time back. A high that no step lands on isn't an allowed stretch.
