@@ -1,7 +1,7 @@
 # Notes
 
 ## Open questions about the spec
-- **Are two exceptions to rule 16 acceptable?** An observed event that the steps jump over costs a check for each expected event that does so. A million of those, each jumped by 100 beats, add about 1 s to a search and 0.15 s to one comparison. And a few far events stay in a search if dropping them would make a list with bursts the shorter one, which can be 100 times slower. README.md's section on speed gives both.
+- **Are two exceptions to rule 16 acceptable?** An observed event that the steps jump over costs a check for each expected event that does so. A million of those, each jumped by 100 beats, add 0.4 s to 1 s to a search and 0.15 s to one comparison. And a few far events stay in a search if dropping them would make a list with bursts the shorter one, which can be 100 times slower. README.md's section on speed gives both.
 
 ## Rules that must always hold
 Offsets and costs are measured after the stretch and the delay.

@@ -45,6 +45,11 @@ pub spec fn Leeway.saves_as_much(
   }
 }
 
+// A pass along the time line. The stretches carry the expected marks from `start` to before `end`
+// across the time that it has come to. `landings` has where each next lands, unless that's been
+// passed.
+type Scan { start: Size = 0, end: Size = 0, landings: List<i128> }
+
 // Checking an observed event against one expected one takes about as long as keeping it for this
 // many stretches. This only affects speed.
 const stretches_per_check = 2
@@ -105,29 +110,21 @@ fn Leeway.within_reach(self, track: Track, reach: Int, spare: Size = 0) -> List<
   claim @keeps_near_ones(result, track, reach)
 
   var near = List<Mark>()
-  var start = 0  // The expected marks before this are too early, even at the last stretch.
+  var scan = Scan { landings: List.filled(track.expected.size, i128.min_value()) }
   var landing = i128.min_value()  // No expected mark lands from `from` to before this.
   for at, seen in track.observed {
-    invariant 0 <= start <= track.expected.size and are_in_order(near)
+    invariant are_in_order(near)
     invariant @near_ones(near, track.expected, reach)
       == @near_ones(track.observed[..at], track.expected, reach)
     invariant if track.observed.get(at) is some(next) {
       (every mark in near { mark.time <= next.time })
         and @avoids(track.expected, next.time - @high - reach, landing)
-        and @fall_short(track.expected[..start], next.time - @high - reach)
+        and scan.holds_at(next.time - @high - reach, track.expected, self)
     }
 
     from = i128(seen.time) - @high - reach
     to = i128(seen.time) - @low + reach
-    if landing < from {
-      while track.expected.get(start) is some(mark) and due_time(mark.time, @origin, @last) < from {
-        invariant 0 <= start <= track.expected.size and @fall_short(track.expected[..start], from)
-
-        start += 1
-      }
-
-      landing = @next_landing(track.expected[start..], from, to)
-    }
+    if landing < from { landing = scan.next_landing(track.expected, self, from, to) }
 
     prove @avoids(track.expected, from, landing)
     prove landing <= to or @is_far(seen.time, track.expected, reach)
@@ -138,37 +135,58 @@ fn Leeway.within_reach(self, track: Track, reach: Int, spare: Size = 0) -> List<
 }
 
 // No allowed stretch puts one of the marks at a time from `from` to before the result. It settles
-// for `from` once one lands by `to`, or if so many pass by that keeping an event is quicker than
-// checking.
-fn Leeway.next_landing(self, marks: [Mark], from: i128, to: i128) -> i128 {
-  proved require are_in_order(marks), every mark in marks { @origin <= mark.time }
-  claim @avoids(marks, from, result)
+// for `from` once one lands by `to`, or if keeping an event is quicker than checking them all.
+fn Scan.next_landing(edit self, marks: [Mark], leeway: Leeway, from: i128, to: i128) -> i128 {
+  proved require are_in_order(marks), every mark in marks { leeway.origin <= mark.time }
+  proved require @holds_at(from, marks, leeway)
+  claim @holds_at(from, marks, leeway) and leeway.avoids(marks, from, result)
 
-  most_checks = (@last - @first) / @step / stretches_per_check
-  if marks.get(most_checks) is some(mark) and @lead(mark.time, from) < 0 { return from }
-
-  var least = i128.max_value()
-  for at, mark in marks {
-    invariant least >= 0 and @avoids(marks[..at], from, from + least / as_written)
-
-    lead = @lead(mark.time, from)
-    if lead >= 0 {
-      proof later_marks_stay_later(self, marks[at..], mark.time, from, from + lead / as_written)
-      return from + min(least, lead) / as_written
-    }
-
-    least = min(least, lead.floor_mod((i128(mark.time) - @origin) * @step))
-    proof steps_pass_over(self, mark.time, from, lead)
-    if least < (to + 1 - from) * as_written { return from }
+  @start = leeway.first_due(marks, @start, leeway.last, from)
+  proof early_marks_stay_early(leeway, marks, old @start, @start, from)
+  @end = leeway.first_due(marks, @end, leeway.first, from)
+  if @end - @start > (leeway.last - leeway.first) / leeway.step / stretches_per_check {
+    return from
   }
 
-  from + least / as_written
+  var soonest = i128.max_value()
+  if marks.get(@end) is some(mark) {
+    soonest = due_time(mark.time, leeway.origin, leeway.first)
+    proof later_marks_stay_later(leeway, marks[@end..], mark.time, from, soonest)
+  }
+
+  for at in @start..@end {
+    invariant @holds_at(from, marks, leeway)
+    invariant every i, mark in marks { at <= i < @end or leeway.skips(mark.time, from, soonest) }
+
+    if @landings[at] < from { @landings[at] = leeway.landing(marks[at].time, from) }
+    if @landings[at] < soonest {
+      soonest = @landings[at]
+      if soonest <= to { return from }
+    }
+  }
+
+  soonest
 }
 
-// How far the first stretch puts an expected time past the point where it rounds up to `target`, in
-// millionths of a unit.
-fn Leeway.lead(self, time: Int, target: i128) -> i128 {
-  (i128(time) - @origin) * @first + as_written / 2 - (target - @origin) * as_written
+// Finds the first mark from `start` on that this stretch puts at `from` or later.
+fn Leeway.first_due(self, marks: [Mark], start: Size, stretch: Millionths, from: i128) -> Size {
+  claim start <= result <= marks.size
+  claim every at in start..result { stretched_time(marks[at].time, @origin, stretch) < from }
+
+  rest = marks[start..]
+  start + (rest.find_where(mark => due_time(mark.time, @origin, stretch) >= from) else rest.size)
+}
+
+// The first time from `from` on that a step puts an expected time at, as the steps carry it past.
+fn Leeway.landing(self, time: Int, from: i128) -> i128 {
+  proved require @origin <= time
+  claim @skips(time, from, result)
+
+  // These are in millionths of a unit. At a lead of 0, a time is just rounded up to `from`.
+  lead = (i128(time) - @origin) * @first + as_written / 2 - (from - @origin) * as_written
+  overshoot = lead.floor_mod((i128(time) - @origin) * @step)
+  proof steps_pass_over(self, time, from, lead)
+  from + overshoot / as_written
 }
 
 fn has_burst(marks: [Mark], reach: Int) -> Bool {

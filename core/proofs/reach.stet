@@ -28,6 +28,13 @@ spec fn Leeway.fall_short(self, marks: [Mark], time: Int) -> Bool {
   }
 }
 
+spec fn Scan.holds_at(self, time: Int, marks: [Mark], leeway: Leeway) -> Bool {
+  @start <= marks.size
+    and @landings.size == marks.size
+    and leeway.fall_short(marks[..@start], time)
+    and every at, mark in marks { leeway.skips(mark.time, time, @landings[at]) }
+}
+
 spec fn Leeway.is_far(self, time: Int, marks: [Mark], reach: Int) -> Bool {
   opaque
 
@@ -82,6 +89,16 @@ proof fn later_marks_stay_later(leeway: Leeway, marks: [Mark], time: Int, from: 
   require leeway.origin <= time, every mark in marks { time <= mark.time }
   require until <= stretched_time(time, leeway.origin, leeway.first)
   claim leeway.avoids(marks, from, until)
+}
+
+proof fn early_marks_stay_early(leeway: Leeway, marks: [Mark], start: Size, end: Size, time: Int) {
+  require start <= end <= marks.size, every mark in marks { leeway.origin <= mark.time }
+  require leeway.fall_short(marks[..start], time)
+  require every at in start..end {
+    stretched_time(marks[at].time, leeway.origin, leeway.last) < time
+  }
+
+  claim leeway.fall_short(marks[..end], time)
 }
 
 // One more track is either left out, or kept with these observed marks.
