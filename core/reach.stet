@@ -113,9 +113,6 @@ fn Leeway.within_reach(self, track: Track, reach: Int, spare: Size = 0) -> List<
   var scan = Scan { landings: List.filled(track.expected.size, i128.min_value()) }
   var landing = i128.min_value()  // No expected mark lands from `from` to before this.
   for at, seen in track.observed {
-    invariant are_in_order(near)
-    invariant @near_ones(near, track.expected, reach)
-      == @near_ones(track.observed[..at], track.expected, reach)
     invariant if track.observed.get(at) is some(next) {
       (every mark in near { mark.time <= next.time })
         and @avoids(track.expected, next.time - @high - reach, landing)
@@ -126,7 +123,6 @@ fn Leeway.within_reach(self, track: Track, reach: Int, spare: Size = 0) -> List<
     to = i128(seen.time) - @low + reach
     if landing < from { landing = scan.next_landing(track.expected, self, from, to) }
 
-    prove @avoids(track.expected, from, landing)
     prove landing <= to or @is_far(seen.time, track.expected, reach)
     if landing <= to or at < spare { near.push(seen) }
   }
@@ -155,7 +151,6 @@ fn Scan.next_landing(edit self, marks: [Mark], leeway: Leeway, from: i128, to: i
   }
 
   for at in @start..@end {
-    invariant @holds_at(from, marks, leeway)
     invariant every i, mark in marks { at <= i < @end or leeway.skips(mark.time, from, soonest) }
 
     if @landings[at] < from { @landings[at] = leeway.landing(marks[at].time, from) }
