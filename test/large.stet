@@ -75,6 +75,15 @@ fn check_stretches() {
     found.distance == 0 and found.delay == 250 and found.stretch == 1_001_000
   })
 
+  hour = List.filled_by(360, k => Event { label: "t", time: 10_000 * k })
+  log = List.filled_by(1_000_000, k => Event { label: "t", time: 10_010 * k })
+  check("an hour's pattern at the start of a long log", () => {
+    found =
+      compare(hour, log, costs, :best_between(-500, 500), :best_between(900_000, 1_100_000, 2))
+    (found.distance, found.stretch, found.delay, found.pairs.size)
+      == (49_982_000, 1_001_000, 0, 360)
+  })
+
   stored = List.filled_by(40, seed => Sequence { name: "{seed}", events: recording(16, 1, seed) })
   check("ranking 40 rhythms against each of them, played 10% slow", () => {
     var right = 0

@@ -126,7 +126,7 @@ fn check_a_long_log() {
     expected: beat(360, 10_000),
     observed: log[..500],
     delay: :best_between(-500, 500),
-    stretch: :best_between(900_000, 1_100_000, 2),
+    stretch: :best_between(900_000, 1_100_000, 20),
   }
 
   found = check_idle_events("a long log", lean, observed: log[500..])
