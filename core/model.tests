@@ -79,7 +79,8 @@ pub fn stretch_by_hand(events: [Event], millionths: Int) -> List<Event>? {
   moved
 }
 
-pub fn taps(times: [Int]) -> List<Event> { times.map(time => Event { label: "tap", time }) }
+pub fn hits(label: Str, times: [Int]) -> List<Event> { times.map(time => Event { label, time }) }
+pub fn taps(times: [Int]) -> List<Event> { hits("tap", times) }
 
 // Has a tap at the position of each bit that's set.
 pub fn taps_of_bits(bits: Int) -> List<Event> {

@@ -1,8 +1,8 @@
 import cadence { Costs, Event, compare }
+import ../core/model { hits }
 
 const costs = Costs { shift: 1, unmatched: 50 }
 
-fn hits(label: Str, times: [Int]) -> List<Event> { times.map(time => Event { label, time }) }
 fn kick_and_hat(times: [Int]) -> List<Event> { hits("kick", times) + hits("hat", times) }
 
 test "a steady kick is still steady when a hat joins it" {

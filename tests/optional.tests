@@ -2,7 +2,7 @@ import cadence { Costs, Delay, Event, Ranked, Sequence, Stretch, Unmatched, comp
 import random
 import ../core/model {
   cheapest_of_all, cost_if_missing, far_events, far_time, scatter, some_costs, some_labels,
-  stretch_by_hand, textbook,
+  stretch_by_hand, taps, textbook,
 }
 
 const costs = Costs { shift: 1, unmatched: 50 }
@@ -55,6 +55,15 @@ test "an optional event only pairs if that costs less than dropping both" {
 
   far = compare([ghost(0)], [ghost(each(50, 51, 99) * sign)], costs, optional: ghosts)
   expect far.distance == 50 and far.pairs.is_empty()
+}
+
+test "the widest gap is exact when the price of a shift doesn't divide that of dropping both" {
+  (beat, prices) = (taps([0, 500]), Costs { shift: 3, unmatched: 50 })
+  usual = compare(beat, taps([33, 534]), prices)
+  expect usual.distance == 199 and usual.pairs.map(pair => pair.expected_time) == [0]
+
+  found = compare(beat, taps([16, 517]), prices, optional: ["tap"])
+  expect found.distance == 98 and found.pairs.map(pair => pair.expected_time) == [0]
 }
 
 test "the best delay doesn't go out of its way for optional events" {

@@ -1,5 +1,5 @@
 import cadence { Costs, Event, Millionths, compare }
-import ../core/model { taps }
+import ../core/model { hits, taps }
 
 const costs = Costs { shift: 1, unmatched: 50 }
 
@@ -35,6 +35,20 @@ test first_line {
   999_995         => "distance 0 at delay 3000, stretch 0.999995"
   1               => "distance 0 at delay 3000, stretch 0.000001"
   Int.max_value() => "distance 0 at delay 3000, stretch 9223372036854.775807"
+}
+
+test "pairs are listed by their expected times, and their rows go by the observed ones" {
+  expected = hits("kick", [0]) + hits("snare", [10])
+  found = compare(expected, hits("kick", [30]) + hits("snare", [5]), costs)
+  expect found.pairs.map(pair => pair.label) == ["kick", "snare"]
+  expect "{found}" == """
+    distance 35 at delay 0
+    0 on time, 1 early, 1 late, 0 missing, 0 extra
+    drift: unknown
+           label  expected  observed  offset  cost
+    early  snare        10         5      -5     5
+    late   kick          0        30      30    30
+    """
 }
 
 test "a missing event's row goes where it was due after the stretch" {

@@ -1,6 +1,6 @@
 import cadence { Comparison, Costs, Delay, Event, Stretch, compare }
 import random
-import ../core/model { scatter, some_costs, some_labels, stretch_by_hand, taps, textbook }
+import ../core/model { hits, scatter, some_costs, some_labels, stretch_by_hand, taps, textbook }
 
 const costs = Costs { shift: 1, unmatched: 50 }
 const free = Costs { shift: 0, unmatched: 50 }
@@ -72,6 +72,27 @@ test "an event at the edge of reach decides the search, and one just past it doe
     found = compare(expected, observed, costs, :best_between(-30, 30), search, optional)
     expect (found.stretch, found.delay) == best
   }
+}
+
+test "if nothing is within reach, the stretch and the delay are those that win a tie" {
+  search = Stretch.best_between(900_000, 1_100_000, 30_000)
+  found = compare(taps([0, 1000]), taps([50_000, 51_000]), costs, :best_between(20, 90), search)
+  expect (found.distance, found.stretch, found.delay) == (200, 990_000, 20)
+}
+
+test "one search can have chords, an optional start, a far event and a label on one side" {
+  beat = [1000, 2000, 3000]
+  expected = hits("ghost", [0]) + hits("kick", beat) + hits("hat", beat)
+  observed = hits("kick", [1604, 2704, 3804, 90_000])
+    + hits("hat", [1596, 2696, 3796])
+    + hits("cowbell", [2000])
+  found = compare(expected, observed, costs, :best_between(0, 1000), wide, ["ghost"])
+  expect "{found}".lines()[..3] == [
+    "distance 124 at delay 496, stretch 1.1",
+    "3 on time, 0 early, 3 late, 1 missing, 2 extra",
+    "drift: steady, 0.0 from first to last, jitter 4.0",
+  ]
+  expect found.drift()?.mean_offset == 4.0
 }
 
 test "a range includes its ends, and can't be empty" {
