@@ -10,7 +10,7 @@ import ./core/drift
 import ./core/pairing { Link, cost_of, is_pairing, total_offset_of }
 import ./core/problem
 import ./core/search
-import ./core/tempo { origin_of, stretched }
+import ./core/tempo { stretched }
 import ./core/tracks { split }
 
 pub type Event = tracks.Event
@@ -64,7 +64,7 @@ fn Delay.checked_bounds(self) -> (Int, Int) {
 }
 
 // Whether the input has the fault that the problem names.
-pub spec fn is_caused_with_stretch(
+pub spec fn is_caused(
   refusal: Problem,
   expected: [Event],
   observed: [Event],
@@ -89,17 +89,6 @@ pub spec fn is_caused_with_stretch(
       }
     }
   }
-}
-
-// The same, for claims about a call that gives no stretch.
-pub spec fn is_caused(
-  refusal: Problem,
-  expected: [Event],
-  observed: [Event],
-  costs: Costs,
-  delay: Delay,
-) -> Bool {
-  is_caused_with_stretch(refusal, expected, observed, costs, delay, :fixed(1_000_000))
 }
 
 // Finds the cheapest way to turn the expected events into the observed ones. The events can be in
@@ -139,7 +128,7 @@ pub fn compare(
 
   // The items have the caller's prices, and add up to the distance.
   claim if succeeds {
-    result.costs == costs and result.is_priced_with(optional) and result.adds_up()
+    result.costs == costs and result.is_priced(expected, optional) and result.adds_up()
   }
 
   // A missing event is free just if its label is optional, and an extra one never is.
@@ -148,9 +137,6 @@ pub fn compare(
       (event.cost == 0) == optional.has(expected[event.index].label)
     }) and (every event in result.extra { event.cost == costs.unmatched })
   }
-
-  // Offsets are measured after the delay, and a stretch from the earliest expected event.
-  claim if succeeds { result.has_prices(origin_of(expected), optional) }
 
   // Each list is in order of time, and events at one time are in the caller's order.
   claim if succeeds { result.is_in_order() }
@@ -232,10 +218,13 @@ pub fn compare(
 
   // A refusal names a fault that the input has, and all but a huge offset are always refused.
   claim if fails Problem(refusal) {
-    is_caused_with_stretch(refusal, expected, observed, costs, delay, stretch)
+    is_caused(refusal, expected, observed, costs, delay, stretch)
   }
 
-  claim if is_caused(:costs_too_large, expected, observed, costs, delay) { fails :costs_too_large }
+  claim if is_caused(:costs_too_large, expected, observed, costs, delay, stretch) {
+    fails :costs_too_large
+  }
+
   claim if delay.is_empty() or stretch.is_empty() or stretch.overflows(expected) { fails }
 
   // No cost or saving is more than this, so they all fit if it does.
@@ -271,7 +260,7 @@ proof fn a_free_tie_spares_as_many(
   observed: [Event],
   optional: [Str],
 ) {
-  require found.costs.shift == 0, found.is_priced_with(optional), found.adds_up()
+  require found.costs.shift == 0, found.is_priced(expected, optional), found.adds_up()
   require found.is_from(expected, observed), found.event_count() == expected.size + observed.size
   require every i in 0..expected.size { found.expected_mentions(i) == 1 }
 
@@ -360,7 +349,7 @@ pub fn rank(
     (refusal == :empty_delay_range and delay.is_empty())
       or (refusal == :empty_stretch_range and stretch.is_empty())
       or any sequence in stored {
-        is_caused_with_stretch(refusal, sequence.events, observed, costs, delay, stretch)
+        is_caused(refusal, sequence.events, observed, costs, delay, stretch)
       }
   }
 
@@ -447,6 +436,7 @@ spec fn are_ties_in_order(entries: [Ranked]) -> Bool {
   }
 }
 
+// Whether the entry has its stored sequence's name, and lists and prices each event once.
 pub spec fn Ranked.accounts_for(
   self,
   stored: [Sequence],
@@ -460,11 +450,6 @@ pub spec fn Ranked.accounts_for(
     and (every i in 0..observed.size { @comparison.observed_mentions(i) == 1 })
     and @comparison.is_from(sequence.events, observed)
     and @comparison.costs == costs
-    and @comparison.is_priced_with(optional)
+    and @comparison.is_priced(sequence.events, optional)
     and @comparison.adds_up()
-}
-
-// The same, for claims about a call that names no optional labels.
-pub spec fn Ranked.is_from(self, stored: [Sequence], observed: [Event], costs: Costs) -> Bool {
-  @accounts_for(stored, observed, costs, [])
 }

@@ -168,8 +168,8 @@ proof fn answer_is_a_pairing(
   require every i in 0..expected.size { found.expected_mentions(i) == 1 }
   require every i in 0..observed.size { found.observed_mentions(i) == 1 }
   require found.is_from(expected, observed), found.adds_up()
-  require all_fit(expected, found.stretch), found.has_prices(origin_of(expected), optional)
-  require found.is_priced_with(optional), found.event_count() == expected.size + observed.size
+  require all_fit(expected, found.stretch), found.is_priced(expected, optional)
+  require found.event_count() == expected.size + observed.size
 
   spec links = links_of(found)
   spec due = stretched(expected, found.stretch)

@@ -75,13 +75,13 @@ pub fn itemize(
     result.costs == costs and result.stretch == stretch and result.delay == delay
   }
 
-  claim if succeeds {
-    result.is_in_order() and result.has_prices(origin_of(expected), optional)
-  }
+  // A report has no list of the expected events, so it finds the earliest from the items.
+  claim if succeeds { result.origin() == origin_of(expected) }
 
+  claim if succeeds { result.is_in_order() }
   claim if succeeds { result.event_count() == expected.size + observed.size }
   claim if succeeds {
-    result.is_from(expected, observed) and result.is_priced_with(optional) and result.adds_up()
+    result.is_from(expected, observed) and result.is_priced(expected, optional) and result.adds_up()
   }
 
   claim if succeeds {
@@ -120,8 +120,7 @@ pub fn itemize(
     invariant comparison.costs == costs
       and comparison.stretch == stretch
       and comparison.delay == delay
-    invariant comparison.is_from(expected, observed)
-      and comparison.has_prices(origin_of(expected), optional)
+    invariant comparison.is_from(expected, observed) and comparison.is_priced(expected, optional)
     invariant every i: Int {
       comparison.expected_mentions(i) == tracks[..at].sum(done => mentions(done.expected, i))
     }
@@ -161,10 +160,10 @@ fn Comparison.add_track(
   proved require all_fit(expected, @stretch), track.is_sorted(), track.is_from(due, observed)
   proved require track.is_optional == optional.has(track.label)
   proved require (expected.size + observed.size) * @costs.unmatched <= Int.max_value()
-  proved require @is_from(expected, observed), @has_prices(origin_of(expected), optional)
+  proved require @is_from(expected, observed), @is_priced(expected, optional)
   claim @costs == old @costs and @delay == old @delay
   claim if succeeds {
-    @is_from(expected, observed) and @has_prices(origin_of(expected), optional)
+    @is_from(expected, observed) and @is_priced(expected, optional)
   }
 
   claim if succeeds {
@@ -313,12 +312,9 @@ pub spec fn Comparison.is_from(self, expected: [Event], observed: [Event]) -> Bo
 }
 
 // Whether each item has the caller's price, and each pair costs less than dropping both its events.
-pub spec fn Comparison.is_priced_with(self, optional: [Str]) -> Bool {
-  @has_prices(@origin(), optional)
-}
-
-// The same, given the time that the stretch leaves in place.
-pub spec fn Comparison.has_prices(self, origin: Int, optional: [Str]) -> Bool {
+// Offsets are measured after the delay, and a stretch from the earliest expected event.
+pub spec fn Comparison.is_priced(self, expected: [Event], optional: [Str]) -> Bool {
+  origin = origin_of(expected)
   (every pair in @pairs {
     pair.offset
         == pair.observed_time - stretched_time(pair.expected_time, origin, @stretch) - @delay
@@ -330,10 +326,6 @@ pub spec fn Comparison.has_prices(self, origin: Int, optional: [Str]) -> Bool {
     })
     and (every event in @extra { event.cost == @costs.unmatched })
 }
-
-// The last two, for claims about a call that names no optional labels.
-pub spec fn Comparison.is_priced(self) -> Bool { @is_priced_with([]) }
-pub spec fn Comparison.is_priced_from(self, origin: Int) -> Bool { @has_prices(origin, []) }
 
 spec fn price_if_missing(label: Text, costs: Costs, optional: [Str]) -> Int {
   if optional.has(label) { 0 } else { costs.unmatched }

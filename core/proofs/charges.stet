@@ -8,7 +8,7 @@ pub proof fn unspared_events_are_charged(
   observed: [Event],
   optional: [Str],
 ) {
-  require found.is_from(expected, observed), found.is_priced_with(optional)
+  require found.is_from(expected, observed), found.is_priced(expected, optional)
   require found.event_count() == expected.size + observed.size
   require every i in 0..expected.size { found.expected_mentions(i) == 1 }
   claim found.missing.sum(event => event.cost) + found.extra.sum(event => event.cost)
