@@ -358,7 +358,7 @@ pub fn rank(
 
   if stored.is_empty() {
     _ = delay.checked_bounds()
-    _ = tempo.checked_steps(stretch)
+    _ = tempo.checked_range(stretch)
   }
 
   var ranking = List<Ranked>()

@@ -6,7 +6,9 @@ import ./costs { Costs }
 import ./grid { grid_of, most_saved }
 import ./reach { Leeway }
 import ./search
-import ./tempo { Millionths, Stretch, all_fit, as_written, origin_of, retimed, stretched }
+import ./tempo {
+  Millionths, Stretch, StretchRange, all_fit, as_written, origin_of, retimed, stretched,
+}
 import ./tracks { Event, Track }
 
 pub data Alignment { stretch: Millionths, delay: Int }
@@ -60,25 +62,25 @@ pub fn align(
 
   claim if succeeds and costs.shift == 0 { wins_every_tie(result.stretch, stretch) }
 
-  (first, last, step) = tempo.checked_steps(stretch)
-  if first == as_written and last == as_written {
+  stretches = tempo.checked_range(stretch)
+  if stretches.first == as_written and stretches.last == as_written {
     // This stretch moves nothing, so the tracks are already at it.
     proof tempo.stretching_keeps_order(tracks, expected, as_written)
     return Alignment { stretch: as_written, delay: search.best_delay(tracks, costs, low, high) }
   }
 
   // Times only grow with the stretch, so they fit at each if they do at the last.
-  origin = tempo.checked_origin(expected, last)
-  if costs.shift == 0 or first == last {
+  origin = tempo.checked_origin(expected, stretches.last)
+  if costs.shift == 0 or stretches.first == stretches.last {
     // No stretch saves more than another, so there's nothing to search for.
-    only = nearest_as_written(first, last, step)
+    only = nearest_as_written(stretches)
     proof tempo.stretching_keeps_order(tracks, expected, only)
     proof every_stretch_ties(tracks, expected, costs)
     tempo.set_stretch(edit tracks, expected, origin, only)
     return Alignment { stretch: only, delay: search.best_delay(tracks, costs, low, high) }
   }
 
-  leeway = Leeway { origin, first, last, step, low, high }
+  leeway = Leeway { origin, stretches, low, high }
   contenders = reach.contenders(tracks, costs, leeway, proof_only(expected))
   setup = Setup { expected, costs, leeway, written: proof_only(contenders) }
   best = setup.best_trial(contenders)
@@ -88,10 +90,10 @@ pub fn align(
 }
 
 // Of the stretches that the steps land on, the nearest to 1,000,000, or the larger of two.
-fn nearest_as_written(first: Millionths, last: Millionths, step: Millionths) -> Millionths {
-  proved require first <= last, (last - first) % step == 0
-  claim wins_every_tie(result, :best_between(first, last, step))
+fn nearest_as_written(stretches: StretchRange) -> Millionths {
+  claim wins_every_tie(result, :best_between(stretches.first, stretches.last, stretches.step))
 
+  StretchRange { first, last, step } = stretches
   if as_written <= first { return first }
   if last <= as_written { return last }
   past = (as_written - first) % step
@@ -100,13 +102,15 @@ fn nearest_as_written(first: Millionths, last: Millionths, step: Millionths) -> 
 
 fn Setup.best_trial(self, take tracks: List<Track>) -> Trial {
   proved require tracks == @written, tempo.are_as_written(tracks, @expected)
-  proved require @leeway.suits(@expected), @leeway.allows(@leeway.last)
-  claim @is_best_up_to(@leeway.last, result)
+  proved require @leeway.suits(@expected)
+  claim @is_best_up_to(@leeway.stretches.last, result)
 
-  Leeway { first, last, step, .. } = @leeway
+  StretchRange { first, last, step } = @leeway.stretches
   var best = @try_stretch(edit tracks, first), tried = first
   while tried < last {
-    invariant @leeway.allows(tried) and tracks == @tracks_at(tried) and @is_best_up_to(tried, best)
+    invariant @leeway.stretches.allows(tried)
+      and tracks == @tracks_at(tried)
+      and @is_best_up_to(tried, best)
 
     proof steps_skip_nothing(first, step, tried, last)
     proof tempo.only_the_last_retiming_counts(
@@ -151,11 +155,11 @@ spec fn Setup.gives(self, trial: Trial) -> Bool {
 
 // Whether the trial beats each other allowed stretch, up to the one that's been tried.
 spec fn Setup.is_best_up_to(self, tried: Int, best: Trial) -> Bool {
-  @leeway.allows(best.stretch)
+  @leeway.stretches.allows(best.stretch)
     and best.stretch <= tried
     and @gives(best)
-    and every other in @leeway.first..=tried {
-      if @leeway.allows(other) and other != best.stretch {
+    and every other in @leeway.stretches.first..=tried {
+      if @leeway.stretches.allows(other) and other != best.stretch {
         outranks(
           best.stretch,
           best.saving,

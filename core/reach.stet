@@ -4,26 +4,16 @@
 part proofs/reach
 
 import ./costs { Costs }
-import ./tempo { Millionths, as_written, due_time }
+import ./tempo { Millionths, StretchRange, as_written, due_time }
 import ./tracks { Event, Mark, Track }
 
-// Where a search can move the expected events: by a stretch from `first` to `last`, which leaves
-// `origin` in place, and then by a delay from `low` to `high`.
-pub data Leeway {
-  origin: Int,
-  first: Millionths,
-  last: Millionths,
-  step: Millionths,
-  low: Int,
-  high: Int,
-}
-
-pub spec fn Leeway.allows(self, stretch: Int) -> Bool {
-  @first <= stretch <= @last and (stretch - @first) % @step == 0
-}
+// Where a search can move the expected events: by one of the stretches, which leave `origin` in
+// place, and then by a delay from `low` to `high`.
+pub data Leeway { origin: Int, stretches: StretchRange, low: Int, high: Int }
 
 pub spec fn Leeway.suits(self, expected: [Event]) -> Bool {
-  @origin == origin_of(expected) and every stretch in 1..=@last { all_fit(expected, stretch) }
+  @origin == origin_of(expected)
+    and every stretch in 1..=@stretches.last { all_fit(expected, stretch) }
 }
 
 // Whether two lists of tracks save the same at each allowed stretch and delay.
@@ -36,7 +26,7 @@ pub spec fn Leeway.saves_as_much(
 ) -> Bool {
   every stretch: Int {
     every delay in @low..=@high {
-      if @allows(stretch) {
+      if @stretches.allows(stretch) {
         due = stretched(expected, stretch)
         most_saved(retimed(kept, due), costs, delay)
           == most_saved(retimed(tracks, due), costs, delay)
@@ -137,16 +127,18 @@ fn Scan.next_landing(edit self, marks: [Mark], leeway: Leeway, from: i128, to: i
   proved require @holds_at(from, marks, leeway)
   claim @holds_at(from, marks, leeway) and leeway.avoids(marks, from, result)
 
-  @start = leeway.first_due(marks, @start, leeway.last, from)
+  @start = leeway.first_due(marks, @start, leeway.stretches.last, from)
   proof early_marks_stay_early(leeway, marks, old @start, @start, from)
-  @end = leeway.first_due(marks, @end, leeway.first, from)
-  if @end - @start > (leeway.last - leeway.first) / leeway.step / stretches_per_check {
+  @end = leeway.first_due(marks, @end, leeway.stretches.first, from)
+  if @end - @start
+      > (leeway.stretches.last - leeway.stretches.first) / leeway.stretches.step
+        / stretches_per_check {
     return from
   }
 
   var soonest = i128.max_value()
   if marks.get(@end) is some(mark) {
-    soonest = due_time(mark.time, leeway.origin, leeway.first)
+    soonest = due_time(mark.time, leeway.origin, leeway.stretches.first)
     proof later_marks_stay_later(leeway, marks[@end..], mark.time, from, soonest)
   }
 
@@ -178,8 +170,8 @@ fn Leeway.landing(self, time: Int, from: i128) -> i128 {
   claim @skips(time, from, result)
 
   // These are in millionths of a unit. At a lead of 0, a time is just rounded up to `from`.
-  lead = (i128(time) - @origin) * @first + as_written / 2 - (from - @origin) * as_written
-  overshoot = lead.floor_mod((i128(time) - @origin) * @step)
+  lead = (i128(time) - @origin) * @stretches.first + as_written / 2 - (from - @origin) * as_written
+  overshoot = lead.floor_mod((i128(time) - @origin) * @stretches.step)
   proof steps_pass_over(self, time, from, lead)
   from + overshoot / as_written
 }

@@ -10,8 +10,9 @@ fn reachable(
   leeway: Leeway,
   optional: [Text],
 ) -> Set<Int> {
+  StretchRange { first, last, step } = leeway.stretches
   var found = Set<Int>()
-  for stretch in leeway.first..=leeway.last by leeway.step {
+  for stretch in first..=last by step {
     moved = stretch_by_hand(expected, stretch) else panic("the times fit")
     for due in moved {
       dropping_both = costs.unmatched * if optional.has(due.label) { 1 } else { 2 }
@@ -48,7 +49,8 @@ test "with many steps, just the events that can pair are kept" (seed: Int) {
   (first, step) = (25_000 * (1 + rng.below(40)), 25_000 * (1 + rng.below(6)))
   last = first + step * (4 + rng.below(8))
   low = rng.below(20) - 10
-  leeway = Leeway { origin: 0, first, last, step, low, high: low + rng.below(3) }
+  stretches = StretchRange { first, last, step }
+  leeway = Leeway { origin: 0, stretches, low, high: low + rng.below(3) }
   expect kept(expected, observed, costs, leeway, optional)
     == reachable(expected, observed, costs, leeway, optional)
 }
@@ -64,7 +66,8 @@ test "no event that can pair is lost at the ends of Int's range" (seed: Int) {
 
   origin = expected.map(event => event.time).min() else 0
   (one, other) = (far_time(edit rng), far_time(edit rng))
-  leeway = Leeway { origin, first, last, step, low: min(one, other), high: max(one, other) }
+  stretches = StretchRange { first, last, step }
+  leeway = Leeway { origin, stretches, low: min(one, other), high: max(one, other) }
   expect kept(expected, observed, costs, leeway, [])
     .has_all(reachable(expected, observed, costs, leeway, []))
 }

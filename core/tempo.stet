@@ -94,23 +94,25 @@ pub spec fn retimed_marks(marks: [Mark], due: [Event]) -> List<Mark> {
   marks.map(mark => Mark { ..mark, time: due.get(mark.index)?.time else 0 })
 }
 
-// The first and the last of the allowed stretches, and the step from each to the next.
-pub fn checked_steps(stretch: Stretch) -> (Millionths, Millionths, Millionths) {
+// The stretches that a caller allowed, if there are any. A step always lands on the last.
+pub data StretchRange { first: Millionths, last: Millionths, step: Millionths }
+  where first <= last and (last - first) % step == 0
+
+pub spec fn StretchRange.allows(self, stretch: Int) -> Bool {
+  @first <= stretch <= @last and (stretch - @first) % @step == 0
+}
+
+pub fn checked_range(stretch: Stretch) -> StretchRange {
   claim if stretch.is_empty() { fails :empty_stretch_range } else { succeeds }
   claim if succeeds {
-    result.0 <= result.1 and (result.1 - result.0) % result.2 == 0
-  }
-
-  claim if succeeds {
-    every amount: Int {
-      stretch.allows(amount)
-        == (result.0 <= amount <= result.1 and (amount - result.0) % result.2 == 0)
-    }
+    every amount: Int { stretch.allows(amount) == result.allows(amount) }
   }
 
   match stretch {
-    :fixed(only) => (only, only, 1)
-    :best_between(low, high, step) if low <= high => (low, high - (high - low) % step, step)
+    :fixed(only) => StretchRange { first: only, last: only, step: 1 }
+    :best_between(low, high, step) if low <= high => {
+      StretchRange { first: low, last: high - (high - low) % step, step }
+    }
     :best_between(_, _, _) => fail Problem.empty_stretch_range
   }
 }

@@ -6,8 +6,8 @@ part of alignment
 proof fn equal_savings_share_a_winner(lean: Setup, whole: Setup, best: Trial) {
   require lean.expected == whole.expected, lean.costs == whole.costs, lean.leeway == whole.leeway
   require lean.leeway.saves_as_much(lean.written, whole.written, lean.expected, lean.costs)
-  require lean.is_best_up_to(lean.leeway.last, best)
-  claim whole.is_best_up_to(whole.leeway.last, best)
+  require lean.is_best_up_to(lean.leeway.stretches.last, best)
+  claim whole.is_best_up_to(whole.leeway.stretches.last, best)
 }
 
 proof fn every_stretch_ties(tracks: [Track], expected: [Event], costs: Costs) {

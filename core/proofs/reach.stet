@@ -15,7 +15,7 @@ spec fn Leeway.avoids(self, marks: [Mark], from: Int, until: Int) -> Bool {
 
 spec fn Leeway.skips(self, time: Int, from: Int, until: Int) -> Bool {
   every stretch: Int {
-    if @allows(stretch) { not (from <= stretched_time(time, @origin, stretch) < until) }
+    if @stretches.allows(stretch) { not (from <= stretched_time(time, @origin, stretch) < until) }
   }
 }
 
@@ -23,7 +23,7 @@ spec fn Leeway.skips(self, time: Int, from: Int, until: Int) -> Bool {
 spec fn Leeway.fall_short(self, marks: [Mark], time: Int) -> Bool {
   every mark in marks {
     every stretch: Int {
-      if @allows(stretch) { stretched_time(mark.time, @origin, stretch) < time }
+      if @stretches.allows(stretch) { stretched_time(mark.time, @origin, stretch) < time }
     }
   }
 }
@@ -60,22 +60,24 @@ spec fn reach_of(track: Track, costs: Costs) -> Int {
 
 // Each step adds `stride` to the lead, so the first lead that isn't negative is the remainder.
 proof fn steps_pass_over(leeway: Leeway, time: Int, from: Int, lead: Int) {
-  spec stride = (time - leeway.origin) * leeway.step
+  spec stride = (time - leeway.origin) * leeway.stretches.step
 
   require time > leeway.origin
   require lead
-    == (time - leeway.origin) * leeway.first + 500_000 - (from - leeway.origin) * 1_000_000
+    == (time - leeway.origin) * leeway.stretches.first
+      + 500_000
+      - (from - leeway.origin) * 1_000_000
 
   claim leeway.skips(time, from, from + lead.floor_mod(stride) / 1_000_000)
 
   prove every stretch: Int {
-    if leeway.allows(stretch) {
+    if leeway.stretches.allows(stretch) {
       not (from
         <= stretched_time(time, leeway.origin, stretch)
         < from + lead.floor_mod(stride) / 1_000_000)
     }
   } by {
-    steps = (stretch - leeway.first) / leeway.step
+    steps = (stretch - leeway.stretches.first) / leeway.stretches.step
     remainder_is_least(lead, stride, steps)
   }
 }
@@ -87,7 +89,7 @@ proof fn remainder_is_least(lead: Int, stride: Int, steps: Int) {
 
 proof fn later_marks_stay_later(leeway: Leeway, marks: [Mark], time: Int, from: Int, until: Int) {
   require leeway.origin <= time, every mark in marks { time <= mark.time }
-  require until <= stretched_time(time, leeway.origin, leeway.first)
+  require until <= stretched_time(time, leeway.origin, leeway.stretches.first)
   claim leeway.avoids(marks, from, until)
 }
 
@@ -95,7 +97,7 @@ proof fn early_marks_stay_early(leeway: Leeway, marks: [Mark], start: Size, end:
   require start <= end <= marks.size, every mark in marks { leeway.origin <= mark.time }
   require leeway.fall_short(marks[..start], time)
   require every at in start..end {
-    stretched_time(marks[at].time, leeway.origin, leeway.last) < time
+    stretched_time(marks[at].time, leeway.origin, leeway.stretches.last) < time
   }
 
   claim leeway.fall_short(marks[..end], time)
@@ -121,7 +123,7 @@ proof fn trimming_loses_nothing(
 
   prove every stretch: Int {
     every delay in leeway.low..=leeway.high {
-      if leeway.allows(stretch) {
+      if leeway.stretches.allows(stretch) {
         most_saved(retimed(more, stretched(expected, stretch)), costs, delay)
           == most_saved(retimed(done + [track], stretched(expected, stretch)), costs, delay)
       }
@@ -141,7 +143,7 @@ proof fn far_marks_save_nothing(
   delay: Int,
 ) {
   require costs.shift > 0, leeway.suits(expected), are_as_written([track], expected)
-  require leeway.allows(stretch), leeway.low <= delay <= leeway.high
+  require leeway.stretches.allows(stretch), leeway.low <= delay <= leeway.high
 
   spec reach = reach_of(track, costs)
   spec moved = retimed([track], stretched(expected, stretch))[0]
