@@ -16,7 +16,8 @@ pub data Alignment { stretch: Millionths, delay: Int }
 // What stays the same from one stretch to the next. `written` is the tracks before any stretch.
 type Setup { expected: [Event], costs: Costs, leeway: Leeway, written: ProofOnly<List<Track>> }
 
-type Trial { stretch: Millionths, delay: Int, saving: Int }
+// A stretch, its best delay, and what the cheapest pairing saves at those.
+type Candidate { stretch: Millionths, delay: Int, saving: Int }
 
 // Takes the tracks as they were split, and leaves them at the stretch that it returns. The delay is
 // from `low` to `high`.
@@ -47,7 +48,7 @@ pub fn align(
   claim if succeeds {
     every other: Millionths {
       if stretch.allows(other) and other != result.stretch {
-        outranks(
+        beats_at_every_delay(
           result.stretch,
           most_saved(tracks, costs, result.delay),
           other,
@@ -63,30 +64,28 @@ pub fn align(
   claim if succeeds and costs.shift == 0 { wins_every_tie(result.stretch, stretch) }
 
   stretches = tempo.checked_range(stretch)
-  if stretches.first == as_written and stretches.last == as_written {
-    // This stretch moves nothing, so the tracks are already at it.
-    proof tempo.stretching_keeps_order(tracks, expected, as_written)
-    return Alignment { stretch: as_written, delay: search.best_delay(tracks, costs, low, high) }
-  }
 
-  // Times only grow with the stretch, so they fit at each if they do at the last.
-  origin = tempo.checked_origin(expected, stretches.last)
-  if costs.shift == 0 or stretches.first == stretches.last {
-    // No stretch saves more than another, so there's nothing to search for.
-    only = nearest_as_written(stretches)
-    proof tempo.stretching_keeps_order(tracks, expected, only)
+  // The stretch that wins a tie stands, unless there's a search. That finds the delay too.
+  var chosen = nearest_as_written(stretches), found_delay: Int? = none
+
+  // A call with no stretch is spared these passes over its events.
+  if stretches.first != as_written or stretches.last != as_written {
+    // Times only grow with the stretch, so they fit at each if they do at the last.
+    origin = tempo.checked_origin(expected, stretches.last)
+
+    // With free shifts, no stretch saves more than another.
     proof every_stretch_ties(tracks, expected, costs)
-    tempo.set_stretch(edit tracks, expected, origin, only)
-    return Alignment { stretch: only, delay: search.best_delay(tracks, costs, low, high) }
+    if costs.shift > 0 and stretches.first < stretches.last {
+      best = search_stretches(tracks, expected, costs, Leeway { origin, stretches, low, high })
+      chosen = best.stretch
+      found_delay = best.delay
+    }
+
+    tempo.set_stretch(edit tracks, expected, origin, chosen)
   }
 
-  leeway = Leeway { origin, stretches, low, high }
-  contenders = reach.contenders(tracks, costs, leeway, proof_only(expected))
-  setup = Setup { expected, costs, leeway, written: proof_only(contenders) }
-  best = setup.best_trial(contenders)
-  proof equal_savings_share_a_winner(setup, Setup { ..setup, written: proof_only(tracks) }, best)
-  tempo.set_stretch(edit tracks, expected, origin, best.stretch)
-  Alignment { stretch: best.stretch, delay: best.delay }
+  proof tempo.stretching_keeps_order(old tracks, expected, chosen)
+  Alignment { stretch: chosen, delay: found_delay else search.best_delay(tracks, costs, low, high) }
 }
 
 // Of the stretches that the steps land on, the nearest to 1,000,000, or the larger of two.
@@ -100,7 +99,20 @@ fn nearest_as_written(stretches: StretchRange) -> Millionths {
   as_written - past + if past < step - past { 0 } else { step }
 }
 
-fn Setup.best_trial(self, take tracks: List<Track>) -> Trial {
+// Tries each stretch on just the events that can pair, which finds the best for all of the tracks.
+fn search_stretches(tracks: [Track], expected: [Event], costs: Costs, leeway: Leeway) -> Candidate {
+  spec whole = Setup { expected, costs, leeway, written: proof_only(tracks) }
+  proved require costs.shift > 0, leeway.suits(expected), tempo.are_as_written(tracks, expected)
+  claim whole.is_best_up_to(leeway.stretches.last, result)
+
+  contenders = reach.contenders(tracks, costs, leeway, proof_only(expected))
+  lean = Setup { expected, costs, leeway, written: proof_only(contenders) }
+  best = lean.try_each_stretch(contenders)
+  proof equal_savings_share_a_winner(lean, whole, best)
+  best
+}
+
+fn Setup.try_each_stretch(self, take tracks: List<Track>) -> Candidate {
   proved require tracks == @written, tempo.are_as_written(tracks, @expected)
   proved require @leeway.suits(@expected)
   claim @is_best_up_to(@leeway.stretches.last, result)
@@ -119,15 +131,15 @@ fn Setup.best_trial(self, take tracks: List<Track>) -> Trial {
       stretched(@expected, tried + step),
     )
     tried += step
-    trial = @try_stretch(edit tracks, tried)
-    if trial.merit() > best.merit() { best = trial }
+    candidate = @try_stretch(edit tracks, tried)
+    if candidate.merit() > best.merit() { best = candidate }
   }
 
   best
 }
 
 // This doesn't itemize the pairing, so a stretch that loses can't fail with `:offset_too_large`.
-fn Setup.try_stretch(self, edit tracks: [Track], stretch: Millionths) -> Trial {
+fn Setup.try_stretch(self, edit tracks: [Track], stretch: Millionths) -> Candidate {
   proved require tempo.are_as_written(@written, @expected)
   proved require @leeway.origin == origin_of(@expected), all_fit(@expected, stretch)
   proved require retimed(tracks, stretched(@expected, stretch)) == @tracks_at(stretch)
@@ -136,31 +148,30 @@ fn Setup.try_stretch(self, edit tracks: [Track], stretch: Millionths) -> Trial {
   tempo.set_stretch(edit tracks, @expected, @leeway.origin, stretch)
   proof tempo.stretching_keeps_order(@written, @expected, stretch)
   delay = search.best_delay(tracks, @costs, @leeway.low, @leeway.high)
-  Trial { stretch, delay, saving: search.saving_at(tracks, @costs, delay) }
+  Candidate { stretch, delay, saving: search.saving_at(tracks, @costs, delay) }
 }
 
-fn Trial.merit(self) -> (Int, Int, Int) { (@saving, -(@stretch - as_written).abs(), @stretch) }
+fn Candidate.merit(self) -> (Int, Int, Int) { (@saving, -(@stretch - as_written).abs(), @stretch) }
 
 spec fn Setup.tracks_at(self, stretch: Int) -> List<Track> {
   retimed(@written, stretched(@expected, stretch))
 }
 
-// Whether the trial has the best delay for its stretch, and what that saves.
-spec fn Setup.gives(self, trial: Trial) -> Bool {
-  moved = @tracks_at(trial.stretch)
-  search.is_winner(trial.delay, moved, @costs, @leeway.low, @leeway.high)
-    and trial.saving == most_saved(moved, @costs, trial.delay)
-    and (@costs.shift > 0 or trial.delay == max(@leeway.low, min(@leeway.high, 0)))
+// Whether the candidate has the best delay for its stretch, and what that saves.
+spec fn Setup.gives(self, candidate: Candidate) -> Bool {
+  moved = @tracks_at(candidate.stretch)
+  search.is_winner(candidate.delay, moved, @costs, @leeway.low, @leeway.high)
+    and candidate.saving == most_saved(moved, @costs, candidate.delay)
 }
 
-// Whether the trial beats each other allowed stretch, up to the one that's been tried.
-spec fn Setup.is_best_up_to(self, tried: Int, best: Trial) -> Bool {
+// Whether the candidate beats each other allowed stretch, up to the one that's been tried.
+spec fn Setup.is_best_up_to(self, tried: Int, best: Candidate) -> Bool {
   @leeway.stretches.allows(best.stretch)
     and best.stretch <= tried
     and @gives(best)
     and every other in @leeway.stretches.first..=tried {
       if @leeway.stretches.allows(other) and other != best.stretch {
-        outranks(
+        beats_at_every_delay(
           best.stretch,
           best.saving,
           other,
@@ -174,7 +185,7 @@ spec fn Setup.is_best_up_to(self, tried: Int, best: Trial) -> Bool {
 }
 
 // Whether a stretch with this saving beats another, whose tracks are `rival`, at every delay.
-pub spec fn outranks(
+pub spec fn beats_at_every_delay(
   stretch: Int,
   saving: Int,
   other: Int,

@@ -3,7 +3,7 @@
 
 part of alignment
 
-proof fn equal_savings_share_a_winner(lean: Setup, whole: Setup, best: Trial) {
+proof fn equal_savings_share_a_winner(lean: Setup, whole: Setup, best: Candidate) {
   require lean.expected == whole.expected, lean.costs == whole.costs, lean.leeway == whole.leeway
   require lean.leeway.saves_as_much(lean.written, whole.written, lean.expected, lean.costs)
   require lean.is_best_up_to(lean.leeway.stretches.last, best)
