@@ -1,5 +1,9 @@
 // Leaves out the events that a search for the stretch can never pair, so that it needn't visit them
 // at each stretch.
+//
+// An expected event lands at one time for each allowed stretch. An observed event has a window: the
+// times at which an expected one would have to land for some allowed delay to pair them. It's out
+// of reach if nothing lands there.
 
 part proofs/reach
 
@@ -35,10 +39,16 @@ pub spec fn Leeway.saves_as_much(
   }
 }
 
-// A pass along the time line. The stretches carry the expected marks from `start` to before `end`
-// across the time that it has come to. `landings` has where each next lands, unless that's been
-// passed.
-type Scan { start: Size = 0, end: Size = 0, landings: List<i128> }
+// A pass along the windows, in order. The stretches carry the expected marks from `start` to before
+// `end` across the start of the latest window. `upcoming` has the time at which each mark next
+// lands, and is only brought up to date once the windows have passed that.
+type Scan { start: Size = 0, end: Size = 0, upcoming: List<i128> }
+
+// What a scan found, looking ahead from the start of a window.
+type Outlook =
+  | clear_until(i128)  // Nothing lands before this time, which may be inside the window.
+  | hit_at(i128)       // A mark lands at this time, inside the window. Others may land sooner.
+  | gave_up_at(i128)   // So many marks cross this time that it's quicker to keep an event.
 
 // Checking an observed event against one expected one takes about as long as keeping it for this
 // many stretches. This only affects speed.
@@ -100,59 +110,65 @@ fn Leeway.within_reach(self, track: Track, reach: Int, spare: Size = 0) -> List<
   claim @keeps_near_ones(result, track, reach)
 
   var near = List<Mark>()
-  var scan = Scan { landings: List.filled(track.expected.size, i128.min_value()) }
-  var landing = i128.min_value()  // No expected mark lands from `from` to before this.
+  var scan = Scan { upcoming: List.filled(track.expected.size, i128.min_value()) }
+  var outlook = Outlook.clear_until(i128.min_value())
   for at, seen in track.observed {
     invariant if track.observed.get(at) is some(next) {
       (every mark in near { mark.time <= next.time })
-        and @avoids(track.expected, next.time - @high - reach, landing)
+        and outlook.holds_at(next.time - @high - reach, track.expected, self)
         and scan.holds_at(next.time - @high - reach, track.expected, self)
     }
 
     from = i128(seen.time) - @high - reach
     to = i128(seen.time) - @low + reach
-    if landing < from { landing = scan.next_landing(track.expected, self, from, to) }
+    if outlook.is_stale_at(from) { outlook = scan.look_ahead(track.expected, self, from, to) }
 
-    prove landing <= to or @is_far(seen.time, track.expected, reach)
-    if landing <= to or at < spare { near.push(seen) }
+    is_clear = outlook is :clear_until(time) and to < time
+    prove not is_clear or @is_far(seen.time, track.expected, reach)
+    if not is_clear or at < spare { near.push(seen) }
   }
 
   near
 }
 
-// No allowed stretch puts one of the marks at a time from `from` to before the result. It settles
-// for `from` once one lands by `to`, or if keeping an event is quicker than checking them all.
-fn Scan.next_landing(edit self, marks: [Mark], leeway: Leeway, from: i128, to: i128) -> i128 {
+// An outlook serves for each window that starts by its time, so most events need no look of their
+// own.
+fn Outlook.is_stale_at(self, from: i128) -> Bool {
+  match self {
+    :clear_until(time) | :hit_at(time) | :gave_up_at(time) => time < from
+  }
+}
+
+// Moves on to the window from `from` to `to`, and looks for a mark that lands in it.
+fn Scan.look_ahead(edit self, marks: [Mark], leeway: Leeway, from: i128, to: i128) -> Outlook {
   proved require are_in_order(marks), every mark in marks { leeway.origin <= mark.time }
   proved require @holds_at(from, marks, leeway)
-  claim @holds_at(from, marks, leeway) and leeway.avoids(marks, from, result)
+  claim @holds_at(from, marks, leeway) and result.holds_at(from, marks, leeway)
 
-  @start = leeway.first_due(marks, @start, leeway.stretches.last, from)
+  StretchRange { first, last, step } = leeway.stretches
+  @start = leeway.first_due(marks, @start, last, from)
   proof early_marks_stay_early(leeway, marks, old @start, @start, from)
-  @end = leeway.first_due(marks, @end, leeway.stretches.first, from)
-  if @end - @start
-      > (leeway.stretches.last - leeway.stretches.first) / leeway.stretches.step
-        / stretches_per_check {
-    return from
-  }
+  @end = leeway.first_due(marks, @end, first, from)
+  if @end - @start > (last - first) / step / stretches_per_check { return :gave_up_at(from) }
 
+  // Of the marks that are never before the window, the first lands soonest, at the first stretch.
   var soonest = i128.max_value()
   if marks.get(@end) is some(mark) {
-    soonest = due_time(mark.time, leeway.origin, leeway.stretches.first)
+    soonest = due_time(mark.time, leeway.origin, first)
     proof later_marks_stay_later(leeway, marks[@end..], mark.time, from, soonest)
   }
 
   for at in @start..@end {
     invariant every i, mark in marks { at <= i < @end or leeway.skips(mark.time, from, soonest) }
 
-    if @landings[at] < from { @landings[at] = leeway.landing(marks[at].time, from) }
-    if @landings[at] < soonest {
-      soonest = @landings[at]
-      if soonest <= to { return from }
+    if @upcoming[at] < from { @upcoming[at] = leeway.next_landing(marks[at].time, from) }
+    if @upcoming[at] < soonest {
+      soonest = @upcoming[at]
+      if soonest <= to { return :hit_at(soonest) }
     }
   }
 
-  soonest
+  :clear_until(soonest)
 }
 
 // Finds the first mark from `start` on that this stretch puts at `from` or later.
@@ -165,7 +181,7 @@ fn Leeway.first_due(self, marks: [Mark], start: Size, stretch: Millionths, from:
 }
 
 // The first time from `from` on that a step puts an expected time at, as the steps carry it past.
-fn Leeway.landing(self, time: Int, from: i128) -> i128 {
+fn Leeway.next_landing(self, time: Int, from: i128) -> i128 {
   proved require @origin <= time
   claim @skips(time, from, result)
 

@@ -30,9 +30,14 @@ spec fn Leeway.fall_short(self, marks: [Mark], time: Int) -> Bool {
 
 spec fn Scan.holds_at(self, time: Int, marks: [Mark], leeway: Leeway) -> Bool {
   @start <= marks.size
-    and @landings.size == marks.size
+    and @upcoming.size == marks.size
     and leeway.fall_short(marks[..@start], time)
-    and every at, mark in marks { leeway.skips(mark.time, time, @landings[at]) }
+    and every at, mark in marks { leeway.skips(mark.time, time, @upcoming[at]) }
+}
+
+// Only a clear outlook lets an event be left out, so the others needn't be true of anything.
+spec fn Outlook.holds_at(self, time: Int, marks: [Mark], leeway: Leeway) -> Bool {
+  if self is :clear_until(until) { leeway.avoids(marks, time, until) } else { true }
 }
 
 spec fn Leeway.is_far(self, time: Int, marks: [Mark], reach: Int) -> Bool {
