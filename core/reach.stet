@@ -8,6 +8,7 @@
 part proofs/reach
 
 import ./costs { Costs }
+import ./survey { expected_side_chooses }
 import ./tempo { Millionths, StretchRange, as_written, due_time }
 import ./tracks { Event, Mark, Track }
 
@@ -42,7 +43,7 @@ pub spec fn Leeway.saves_as_much(
 // A pass along the windows, in order. The stretches carry the expected marks from `start` to before
 // `end` across the start of the latest window. `upcoming` has the time at which each mark next
 // lands, and is only brought up to date once the windows have passed that.
-type Scan { start: Size = 0, end: Size = 0, upcoming: List<i128> }
+type Scan { start: Size = 0, end: Size = 0, upcoming: List<i128>, most_checks: Int }
 
 // What a scan found, looking ahead from the start of a window.
 type Outlook =
@@ -95,27 +96,47 @@ fn Leeway.partners(self, track: Track, costs: Costs) -> List<Mark> {
   if not track.can_pair() { return [] }
   reach = costs.weights().for_label(track.is_optional).reach()
   near = @within_reach(track, reach)
+  kept = marks_at(track.observed, near)
+  proof picking_keeps_near_ones(self, track, reach, near)
+  if not makes_bursts_choose(track, kept, reach) { return kept }
 
-  // A search for the delay is slow if the shorter side has bursts, so these stay the longer.
-  if near.size < track.expected.size <= track.observed.size and has_burst(near, reach) {
-    return @within_reach(track, reach, spare: track.expected.size)
-  }
-
-  near
+  // With its first few marks as well, near or not, the observed side stays long enough.
+  few = track.expected.size
+  padded = List.filled_by(few, at => Size(at)) + near.filter(at => at >= few)
+  proof picking_keeps_near_ones(self, track, reach, padded)
+  marks_at(track.observed, padded)
 }
 
-// The observed marks that an expected one may come this near to, and the first `spare` in any case.
-fn Leeway.within_reach(self, track: Track, reach: Int, spare: Size = 0) -> List<Mark> {
-  proved require track.is_sorted(), every mark in track.expected { @origin <= mark.time }
-  claim @keeps_near_ones(result, track, reach)
+// Whether `Lane.new`, in survey.stet, would take these marks as its choosers only because the rest
+// were left out, though they come in bursts. That can make a search for the delay 100 times slower.
+fn makes_bursts_choose(track: Track, kept: [Mark], reach: Int) -> Bool {
+  expected_side_chooses(track.expected.size, track.observed.size)
+    and not expected_side_chooses(track.expected.size, kept.size)
+    and has_burst(kept, reach)
+}
 
-  var near = List<Mark>()
-  var scan = Scan { upcoming: List.filled(track.expected.size, i128.min_value()) }
+fn has_burst(marks: [Mark], reach: Int) -> Bool {
+  for at in 1..marks.size {
+    if i128(marks[at].time) - marks[at - 1].time <= reach { return true }
+  }
+
+  false
+}
+
+fn marks_at(marks: [Mark], positions: [Size]) -> List<Mark> { positions.map(at => marks[at]) }
+
+// The positions of the observed marks that an expected one may come this near to.
+fn Leeway.within_reach(self, track: Track, reach: Int) -> List<Size> {
+  proved require track.is_sorted(), every mark in track.expected { @origin <= mark.time }
+  claim @picks_near_ones(result, track.observed, track.expected, reach)
+
+  var near = List<Size>()
+  var scan = Scan.new(track.expected, @stretches)
   var outlook = Outlook.clear_until(i128.min_value())
   for at, seen in track.observed {
+    invariant @picks_near_ones(near, track.observed[..at], track.expected, reach)
     invariant if track.observed.get(at) is some(next) {
-      (every mark in near { mark.time <= next.time })
-        and outlook.holds_at(next.time - @high - reach, track.expected, self)
+      outlook.holds_at(next.time - @high - reach, track.expected, self)
         and scan.holds_at(next.time - @high - reach, track.expected, self)
     }
 
@@ -125,7 +146,7 @@ fn Leeway.within_reach(self, track: Track, reach: Int, spare: Size = 0) -> List<
 
     is_clear = outlook is :clear_until(time) and to < time
     prove not is_clear or @is_far(seen.time, track.expected, reach)
-    if not is_clear or at < spare { near.push(seen) }
+    if not is_clear { near.push(at) }
   }
 
   near
@@ -139,17 +160,24 @@ fn Outlook.is_stale_at(self, from: i128) -> Bool {
   }
 }
 
+fn Scan.new(marks: [Mark], stretches: StretchRange) -> Scan {
+  Scan {
+    upcoming: List.filled(marks.size, i128.min_value()),
+    most_checks: (stretches.last - stretches.first) / stretches.step / stretches_per_check,
+  }
+}
+
 // Moves on to the window from `from` to `to`, and looks for a mark that lands in it.
 fn Scan.look_ahead(edit self, marks: [Mark], leeway: Leeway, from: i128, to: i128) -> Outlook {
   proved require are_in_order(marks), every mark in marks { leeway.origin <= mark.time }
   proved require @holds_at(from, marks, leeway)
   claim @holds_at(from, marks, leeway) and result.holds_at(from, marks, leeway)
 
-  StretchRange { first, last, step } = leeway.stretches
+  StretchRange { first, last, .. } = leeway.stretches
   @start = leeway.first_due(marks, @start, last, from)
   proof early_marks_stay_early(leeway, marks, old @start, @start, from)
   @end = leeway.first_due(marks, @end, first, from)
-  if @end - @start > (last - first) / step / stretches_per_check { return :gave_up_at(from) }
+  if @end - @start > @most_checks { return :gave_up_at(from) }
 
   // Of the marks that are never before the window, the first lands soonest, at the first stretch.
   var soonest = i128.max_value()
@@ -190,12 +218,4 @@ fn Leeway.next_landing(self, time: Int, from: i128) -> i128 {
   overshoot = lead.floor_mod((i128(time) - @origin) * @stretches.step)
   proof steps_pass_over(self, time, from, lead)
   from + overshoot / as_written
-}
-
-fn has_burst(marks: [Mark], reach: Int) -> Bool {
-  for at in 1..marks.size {
-    if i128(marks[at].time) - marks[at - 1].time <= reach { return true }
-  }
-
-  false
 }

@@ -36,12 +36,17 @@ pub fn Survey.new(tracks: [Track], costs: Costs) -> Survey {
   Survey { lanes: tracks.map(track => Lane.new(track)), costs }
 }
 
+// Whether a track's expected events are its choosers, as they are unless there are more of them.
+// Choosers that come in bursts all count the same partner, which makes the ceilings loose and the
+// search slow. So `Leeway.partners`, in reach.stet, asks this before it shortens the observed side.
+pub fn expected_side_chooses(expected: Size, observed: Size) -> Bool { expected <= observed }
+
 fn Lane.new(track: Track) -> Lane {
   proved require track.is_sorted()
   claim result.is_of(track)
 
   is_optional = track.is_optional
-  if track.expected.size <= track.observed.size {
+  if expected_side_chooses(track.expected.size, track.observed.size) {
     Lane { choosers: times(track.expected), partners: times(track.observed), is_optional }
   } else {
     Lane {

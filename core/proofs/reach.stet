@@ -57,6 +57,41 @@ spec fn Leeway.keeps_near_ones(self, kept: [Mark], track: Track, reach: Int) -> 
     and @near_ones(kept, track.expected, reach) == @near_ones(track.observed, track.expected, reach)
 }
 
+// Whether these are positions of observed marks, in order, and each that's passed over is far.
+spec fn Leeway.picks_near_ones(
+  self,
+  positions: [Size],
+  observed: [Mark],
+  marks: [Mark],
+  reach: Int,
+) -> Bool {
+  (every j in 0..positions.size {
+    every i in 0..j { positions[i] < positions[j] }
+  })
+    and (every at in positions { at < observed.size })
+    and (every at, seen in observed { positions.has(at) or @is_far(seen.time, marks, reach) })
+}
+
+proof fn picking_keeps_near_ones(leeway: Leeway, track: Track, reach: Int, positions: [Size]) {
+  require track.is_sorted(),
+    leeway.picks_near_ones(positions, track.observed, track.expected, reach)
+  decreases track.observed.size
+  claim leeway.keeps_near_ones(positions.map(at => track.observed[at]), track, reach)
+
+  if track.observed.size > 0 {
+    last = track.observed.size - 1
+    rest = if positions.last() == last { positions[..positions.size - 1] } else { positions }
+    picking_keeps_near_ones(
+      leeway,
+      Track { ..track, observed: track.observed[..last] },
+      reach,
+      rest,
+    )
+    prove track.observed == track.observed[..last] + [track.observed[last]]
+    prove rest.map(at => track.observed[..last][at]) == rest.map(at => track.observed[at])
+  }
+}
+
 // The widest gap over which a pair saves something. It's only meant for shifts that aren't free.
 spec fn reach_of(track: Track, costs: Costs) -> Int {
   if costs.shift == 0 { return 0 }
