@@ -2,6 +2,9 @@
 //
 // Pairs that were expected at the same time are one moment, whose offset is the mean of theirs.
 // They tend to share one timing error, so counting each would make a line look surer than it is.
+//
+// It all stays in whole numbers up to each figure's last division. Whole offsets often put a line
+// exactly on the edge of a trend, where a float's rounding could tip it either way.
 
 import big { Integer }
 
@@ -54,6 +57,18 @@ pub data Point { time: Int, offset: Int }
 // What least squares needs to know of some times (t) and offsets (y). `ty` is the sum of t * y.
 type Sums { count: Int, t: Integer, y: Integer, tt: Integer, ty: Integer, yy: Integer }
 
+// The sums for the moments. Each mean offset is multiplied by `scale`, which makes them all whole.
+type Means { sums: Sums, scale: Integer }
+
+// Sums over the times' and the offsets' deviations from their means. Each is multiplied by the
+// count, which makes it whole.
+type Deviations {
+  count: Int,
+  spread: Integer,     // Of the times' deviations, squared.
+  rise: Integer,       // Of each time's deviation times its offset's.
+  variation: Integer,  // Of the offsets' deviations, squared.
+}
+
 // The offset at time t is `(start + slope * t) / divisor`.
 type Line { start: Integer, slope: Integer, divisor: Integer }
 
@@ -62,47 +77,65 @@ pub fn fit(take points: List<Point>) -> Drift? {
   points.sort_by_int(point => point.time)  // A caller may have reordered a comparison's pairs.
   moments = points.chunks_by(point => point.time)
   if moments.size < 3 { return none }
-  span = Integer.from_i128(i128(points[points.size - 1].time) - points[0].time)
 
-  // This stays in whole numbers up to each figure's last division. Whole offsets often put a line
-  // exactly on the edge of a trend, where a float's rounding could tip it either way.
   pairs = sums_of(points, point => point.time, point => point.offset)
-  has_chords = moments.size < points.size
-  (means, scale) = if has_chords {
-    sums_of_means(moments)
-  } else {
-    (copy pairs, Integer.from_int(1))
-  }
+  span = Integer.from_i128(i128(points[points.size - 1].time) - points[0].time)
+  summarize(Means.new(moments, pairs), pairs, span)
+}
 
-  spread = means.tt.mul_int(means.count).sub(means.t.pow(2))
-  rise = means.ty.mul_int(means.count).sub(means.t.mul(means.y))
-  variation = means.yy.mul_int(means.count).sub(means.y.pow(2))
-  misfit = variation.mul(spread).sub(rise.pow(2))
-  line = Line {
-    start: means.y.mul(spread).sub(rise.mul(means.t)),
-    slope: rise.mul_int(means.count),
-    divisor: spread.mul(scale).mul_int(means.count),
-  }
-
-  // A change of one unit can come from rounding times to whole numbers.
-  whole_rise = line.slope.mul(span)
-  is_over_a_unit = whole_rise.abs().compare(line.divisor) > 0
-  threshold = trend_threshold(means.count)
-  stands_out =
-    rise.mul_int(100).pow(2).mul_int(means.count - 2).compare(misfit.mul_int(threshold.pow(2))) > 0
-  direction: Trend = if rise.negative { :running_ahead } else { :falling_behind }
+// `span` is the time from the first moment to the last.
+fn summarize(means: Means, pairs: Sums, span: Integer) -> Drift {
+  deviations = means.sums.deviations()
+  line = means.line(deviations)
+  change = line.slope.mul(span)
   Drift {
-    trend: if is_over_a_unit and stands_out { direction } else { :steady },
+    trend: trend_of(deviations, change, line.divisor),
     rate: ratio(line.slope, line.divisor),
-    total: ratio(whole_rise, line.divisor),
+    total: ratio(change, line.divisor),
     mean_offset: ratio(pairs.y, Integer.from_int(pairs.count)),
     jitter: line.mean_square_error(pairs).sqrt(),
   }
 }
 
-// Sums the moments' mean offsets, each multiplied by a scale that makes them all whole, and returns
-// that scale too. Moments of one size are summed together, so that few steps need big numbers.
-fn sums_of_means(take moments: List<[Point]>) -> (Sums, Integer) {
+// The least-squares line, which goes through the mean time and the mean offset.
+fn Means.line(self, deviations: Deviations) -> Line {
+  Line {
+    start: @sums.y.mul(deviations.spread).sub(deviations.rise.mul(@sums.t)),
+    slope: deviations.rise.mul_int(@sums.count),
+    divisor: deviations.spread.mul(@scale).mul_int(@sums.count),
+  }
+}
+
+// The line moves by `change / divisor` from the first moment to the last.
+fn trend_of(deviations: Deviations, change: Integer, divisor: Integer) -> Trend {
+  // A change of one unit can come from rounding times to whole numbers.
+  is_over_a_unit = change.abs().compare(divisor) > 0
+  if not (is_over_a_unit and deviations.slope_stands_out()) { return :steady }
+  if change.negative { :running_ahead } else { :falling_behind }
+}
+
+// Whether the slope is more standard errors from 0 than `trend_threshold` asks. For n moments:
+//
+//   slope                      = rise / spread
+//   sum of squared residuals   = misfit / (n * spread)
+//   standard error^2           = that sum / (n - 2) / (spread / n) = misfit / ((n - 2) * spread^2)
+//   (slope / standard error)^2 = rise^2 * (n - 2) / misfit
+//
+// The means' scale cancels out of the last. Multiplying both sides by the misfit saves a division,
+// and lets a perfect line, whose misfit is 0, stand out whenever it isn't level.
+fn Deviations.slope_stands_out(self) -> Bool {
+  misfit = @variation.mul(@spread).sub(@rise.pow(2))
+  hundredths = trend_threshold(@count)
+  @rise.mul_int(100).pow(2).mul_int(@count - 2).compare(misfit.mul_int(hundredths.pow(2))) > 0
+}
+
+fn Means.new(take moments: List<[Point]>, pairs: Sums) -> Means {
+  // A lone pair is its moment's mean. That's the usual case, and this saves summing them all again.
+  if moments.size == pairs.count {
+    return Means { sums: copy pairs, scale: Integer.from_int(1) }
+  }
+
+  // Moments of one size are summed together, so that few steps need big numbers.
   moments.sort_by_int(moment => moment.size)
   zero = Integer.from_int(0)
   var sums = Sums { count: 0, t: zero, y: zero, tt: zero, ty: zero, yy: zero }
@@ -115,7 +148,7 @@ fn sums_of_means(take moments: List<[Point]>) -> (Sums, Integer) {
     scale = scale.mul(size)
   }
 
-  (sums, scale)
+  Means { sums, scale }
 }
 
 fn sums_of<T>(items: [T], t: pure fn(T) -> Int, y: pure fn(T) -> i128) -> Sums {
@@ -126,6 +159,15 @@ fn sums_of<T>(items: [T], t: pure fn(T) -> Int, y: pure fn(T) -> i128) -> Sums {
     tt: sum_of_products(items, item => t(item), item => t(item)),
     ty: sum_of_products(items, item => t(item), item => y(item)),
     yy: sum_of_products(items, item => y(item), item => y(item)),
+  }
+}
+
+fn Sums.deviations(self) -> Deviations {
+  Deviations {
+    count: @count,
+    spread: @tt.mul_int(@count).sub(@t.pow(2)),
+    rise: @ty.mul_int(@count).sub(@t.mul(@y)),
+    variation: @yy.mul_int(@count).sub(@y.pow(2)),
   }
 }
 
