@@ -2,7 +2,7 @@
 
 part report, proofs/charges, proofs/nearness
 
-import ./costs { Costs, nearness }
+import ./costs { Costs, missing_cost, nearness }
 import ./drift { Drift, Point, fit }
 import ./grid { grid_of, most_saved, most_saved_by }
 import ./pairing { charged_events }
@@ -221,7 +221,8 @@ fn Comparison.add_track(
     match step {
       :missing => {
         given = as_given(track.expected[i], expected, @stretch)
-        @missing.push(Unmatched.new(track.label, given, @costs.if_missing(track.is_optional)))
+        cost = Int(missing_cost(@costs.unmatched, track.is_optional))
+        @missing.push(Unmatched.new(track.label, given, cost))
         i += 1
       }
       :extra => {
@@ -286,7 +287,7 @@ spec fn Comparison.saving(self, optional: [Str]) -> Int {
 }
 
 spec fn Comparison.saving_by_nearness(self, optional: [Str]) -> Int {
-  nearness.full_saving / 2 * @spared(optional) - @total_offset()
+  nearness.unmatched * @spared(optional) - @total_offset()
 }
 
 // How many times the comparison lists the expected event at this position.

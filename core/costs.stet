@@ -6,33 +6,39 @@ pub type ShiftCost = Int where it >= 0
 pub type UnmatchedCost = Int where it >= 1
 
 // What it costs to shift an event by one unit of time, and to leave one missing or extra. Two
-// events can pair if they're less than `2 * unmatched / shift` apart. Victor and Purpura's q is
-// `shift / unmatched`.
+// events can pair if they're less than `2 * unmatched / shift` apart, or half of that if their
+// label is optional. Victor and Purpura's q is `shift / unmatched`.
 pub data Costs { shift: ShiftCost, unmatched: UnmatchedCost }
 
+// All times, delayed or not, are nearer to each other than this.
+const beyond_any_gap: i128 = 1 << 66
+
+// The price of an unmatched event. Unlike a caller's, it can be more than the widest gap.
+pub type Price = i128 where 1 <= it <= beyond_any_gap
+
 // What an expected event costs if it has no partner. An extra one always costs `unmatched`.
-internal fn Costs.if_missing(self, is_optional: Bool) -> Int {
-  if is_optional { 0 } else { @unmatched }
+internal fn missing_cost(unmatched: Price, is_optional: Bool) -> i128 {
+  if is_optional { 0 } else { unmatched }
 }
 
 // What a sweep or a survey goes by: a pair saves `full_saving`, less `shift` for each unit of time
-// between its events. Unlike with Costs, the saving can be more than the widest gap.
-pub data Weights { shift: ShiftCost, full_saving: i128 }
+// between its events.
+pub data Weights { shift: ShiftCost, unmatched: Price, full_saving: i128 }
 
-internal fn Costs.weights(self) -> Weights {
-  Weights { shift: @shift, full_saving: 2 * i128(@unmatched) }
+// A pair saves the price of a missing event and that of an extra one.
+internal fn Weights.new(shift: ShiftCost, unmatched: Price, is_optional: Bool = false) -> Weights {
+  Weights { shift, unmatched, full_saving: missing_cost(unmatched, is_optional) + unmatched }
 }
 
-// The weights for one label's events. An optional event costs nothing if it's missing, so pairing
-// it only saves the price of its partner.
+internal fn Costs.weights(self) -> Weights { Weights.new(@shift, @unmatched) }
+
 internal fn Weights.for_label(self, is_optional: Bool) -> Weights {
-  if is_optional { Weights { ..self, full_saving: @full_saving / 2 } } else { self }
+  Weights.new(@shift, @unmatched, is_optional)
 }
 
-// One more pair always outweighs the shifts that it takes, since all times, delayed or not, are
-// nearer to each other than half of this saving. So these weights choose, of the pairings with the
-// most pairs, one whose offsets have the least total.
-internal const nearness = Weights { shift: 1, full_saving: 1 << 67 }
+// One more pair always outweighs the shifts that it takes. So these weights choose, of the pairings
+// with the most pairs, one whose offsets have the least total.
+internal const nearness = Weights.new(1, beyond_any_gap)
 
 // What to choose a pairing by. With free shifts, all those with the most pairs cost the same.
 internal fn Costs.pairing_weights(self) -> Weights {

@@ -170,7 +170,7 @@ pub proof fn tables_bound_every_total_offset(
   claim every links: List<Link> {
     if is_pairing(links, expected, observed) {
       total_offset_of(links, expected, observed, delay)
-        >= nearness.full_saving / 2 * spared_by(links, expected, optional)
+        >= nearness.unmatched * spared_by(links, expected, optional)
           - most_saved_by(tracks, nearness, delay)
     }
   } by {
@@ -189,10 +189,10 @@ proof fn no_pairing_saves_more(
 ) {
   require are_tracks_of(tracks, expected, observed), have_distinct_labels(tracks)
   require are_marked_by(tracks, optional), every track in tracks { track.is_sorted() }
-  require is_pairing(links, expected, observed), weights.full_saving % 2 == 0
+  require is_pairing(links, expected, observed)
 
   spec terms = Terms { expected, observed, weights, delay, optional }
-  claim weights.full_saving / 2 * spared_by(links, expected, optional)
+  claim weights.unmatched * spared_by(links, expected, optional)
       - links.sum(link => link.gap(expected, observed, delay) * weights.shift)
     <= most_saved_by(tracks, weights, delay)
 
@@ -223,9 +223,8 @@ spec fn Terms.link_saving(self, link: Link) -> Int {
 }
 
 proof fn savings_add_up(links: [Link], terms: Terms) {
-  require terms.weights.full_saving % 2 == 0
   claim terms.saving(links)
-    == terms.weights.full_saving / 2 * spared_by(links, terms.expected, terms.optional) - links.sum(
+    == terms.weights.unmatched * spared_by(links, terms.expected, terms.optional) - links.sum(
       link => link.gap(terms.expected, terms.observed, terms.delay) * terms.weights.shift
     )
 

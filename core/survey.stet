@@ -57,12 +57,13 @@ fn Lane.new(track: Track) -> Lane {
   }
 }
 
-// Adding these as Ints spares the loops below from checking that each chooser's saving fits in one.
+// Checking here that the full saving fits in an Int spares the loops below from checking each
+// chooser's.
 fn Lane.checked_weights(self, costs: Costs) -> Weights {
   claim result == @weights(costs)
 
-  full_saving = costs.if_missing(@is_optional) + costs.unmatched
-  Weights { shift: costs.shift, full_saving }
+  weights = costs.weights().for_label(@is_optional)
+  Weights { ..weights, full_saving: Int(weights.full_saving) }
 }
 
 fn times(marks: [Mark]) -> List<Int> { marks.map(mark => mark.time) }

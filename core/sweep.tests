@@ -50,7 +50,7 @@ test "the nearest two stay together if the label is optional, since a second pai
 
 test "a nearer event takes the place of an earlier one" {
   track = split(taps([0, 10]), taps([8]))[0]
-  expect best_steps(track, Weights { shift: 1, full_saving: 18 }, 0) == [:pair, :missing]
+  expect best_steps(track, Weights.new(1, 9), 0) == [:pair, :missing]
 }
 
 test "every two rhythms of seven steps get the textbook's distance" {
