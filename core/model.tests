@@ -79,6 +79,31 @@ pub fn stretch_by_hand(events: [Event], millionths: Int) -> List<Event>? {
   moved
 }
 
+// Tries each stretch from `low` to `high` by `step`, with each delay from `from` to `to`. It
+// returns the smallest distance, and the stretch and the delay that win its tie.
+pub fn best_alignment(
+  expected: [Event],
+  observed: [Event],
+  costs: Costs,
+  stretches: (Int, Int, Int),
+  delays: (Int, Int),
+  optional: [Text] = [],
+) -> (Int, Int, Int)? {
+  (low, high, step) = stretches
+  (from, to) = delays
+  var trials = List<(Int, Int, Int)>()
+  for stretch in low..=high by step {
+    due = stretch_by_hand(expected, stretch) else panic("the times are small")
+    for delay in from..=to {
+      trials.push((textbook(due, observed, costs, delay, optional), stretch, delay))
+    }
+  }
+
+  trials.min_by(((distance, stretch, delay)) => {
+    (distance, (stretch - 1_000_000).abs(), -stretch, delay.abs(), -delay)
+  })
+}
+
 pub fn hits(label: Str, times: [Int]) -> List<Event> { times.map(time => Event { label, time }) }
 pub fn taps(times: [Int]) -> List<Event> { hits("tap", times) }
 

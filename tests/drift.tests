@@ -4,9 +4,9 @@ import ../core/model { taps }
 
 const costs = Costs { shift: 1, unmatched: 200 }
 
-// Plays a beat of one tap in 1,000, with each tap off by its offset.
-fn drift_of(offsets: [Int], start: Int = 0) -> Drift {
-  beat = List.filled_by(offsets.size, k => start + 1000 * k)
+// Plays a beat with this gap between taps, and each tap off by its offset.
+fn drift_of(offsets: [Int], start: Int = 0, gap: Int = 1000) -> Drift {
+  beat = List.filled_by(offsets.size, k => start + gap * k)
   played = List.filled_by(offsets.size, k => beat[k] + offsets[k])
   compare(taps(beat), taps(played), costs).drift() else panic("there are enough pairs")
 }
@@ -41,6 +41,17 @@ test "with four pairs, a trend takes 9.92 standard errors" {
   // This jitter makes a standard error of 6.3 for each beat.
   expect drift_of([10, 52, 114, 196]).trend == :steady          // 62 for each beat
   expect drift_of([10, 53, 116, 199]).trend == :falling_behind  // 63 for each beat
+}
+
+test "three taps near a line are steady, and on one are a trend" {
+  drift = drift_of([0, 12, 20], gap: 500)  // 8.7 standard errors
+  expect drift.trend == :steady and drift.total == 20.0
+  expect drift_of([0, 10, 20], gap: 500).trend == :falling_behind
+}
+
+test "four taps are a trend at 11.3 standard errors, and steady at 7.4" {
+  expect drift_of([0, -12, -18, -30], gap: 500).trend == :running_ahead
+  expect drift_of([0, -13, -17, -30], gap: 500).trend == :steady
 }
 
 test "a change of less than a unit is steady, however sure it is" {
@@ -270,22 +281,4 @@ test "offsets can be as large as times" {
     mean_offset: 0.0,
     jitter: 0.0,
   }
-}
-
-fn drift_against(beat: [Int], played: [Int]) -> Drift {
-  compare(taps(beat), taps(played), Costs { shift: 1, unmatched: 50 }).drift()
-    else panic("there are enough pairs")
-}
-
-test "three taps near a line are steady, and on one are a trend" {
-  beat = [0, 500, 1000]
-  drift = drift_against(beat, [0, 512, 1020])  // 8.7 standard errors
-  expect drift.trend == :steady and drift.total == 20.0
-  expect drift_against(beat, [0, 510, 1020]).trend == :falling_behind
-}
-
-test "four taps are a trend at 11.3 standard errors, and steady at 7.4" {
-  beat = [0, 500, 1000, 1500]
-  expect drift_against(beat, [0, 488, 982, 1470]).trend == :running_ahead
-  expect drift_against(beat, [0, 487, 983, 1470]).trend == :steady
 }

@@ -1,8 +1,8 @@
 import cadence { Costs, Delay, Event, Ranked, Sequence, Stretch, Unmatched, compare, rank }
 import random
 import ../core/model {
-  cheapest_of_all, cost_if_missing, far_events, far_time, scatter, some_costs, some_labels,
-  stretch_by_hand, taps, textbook,
+  best_alignment, cheapest_of_all, cost_if_missing, far_events, far_time, scatter, some_costs,
+  some_labels, taps,
 }
 
 const costs = Costs { shift: 1, unmatched: 50 }
@@ -125,23 +125,13 @@ test "with optional labels, the search agrees with trying each stretch and each 
   observed = scatter(edit rng, 9, 20, 3)
   prices = some_costs(edit rng)
   optional = some_labels(edit rng)
+  (low, high, step) = (750_000, 1_250_000, 250_000)
   searches = [(Delay.fixed(3), 3, 3), (:best, -30, 30), (:best_between(-9, 2), -9, 2)]
   for (delay, from, to) in searches {
-    var trials = List<(Int, Int, Int)>()
-    for stretch in [750_000, 1_000_000, 1_250_000] {
-      due = stretch_by_hand(expected, stretch) else panic("the times are small")
-      for lag in from..=to {
-        trials.push((textbook(due, observed, prices, lag, optional), stretch, lag))
-      }
-    }
-
-    best = trials.min_by(((distance, stretch, lag)) => {
-      (distance, (stretch - 1_000_000).abs(), -stretch, lag.abs(), -lag)
-    })
-
-    tempos = Stretch.best_between(750_000, 1_250_000, 250_000)
+    tempos = Stretch.best_between(low, high, step)
     found = compare(expected, observed, prices, delay, tempos, optional)
-    expect (found.distance, found.stretch, found.delay) == best
+    expect (found.distance, found.stretch, found.delay)
+      == best_alignment(expected, observed, prices, (low, high, step), (from, to), optional)
     expect found.distance <= compare(expected, observed, prices, delay, tempos).distance
     for event in found.missing {
       expect event.cost == cost_if_missing(expected[event.index], prices, optional)

@@ -1,6 +1,6 @@
 import cadence { Comparison, Costs, Delay, Event, Stretch, compare }
 import random
-import ../core/model { hits, scatter, some_costs, some_labels, stretch_by_hand, taps, textbook }
+import ../core/model { best_alignment, hits, scatter, some_costs, some_labels, taps }
 
 const costs = Costs { shift: 1, unmatched: 50 }
 const free = Costs { shift: 0, unmatched: 50 }
@@ -133,13 +133,6 @@ test "an offset that doesn't fit is only refused at the stretch that's taken" {
   expect compare(expected, observed, free, stretch: slower) fails :offset_too_large
 }
 
-// Each trial is a distance, a stretch and a delay.
-fn best_of(trials: [(Int, Int, Int)]) -> (Int, Int, Int)? {
-  trials.min_by(((distance, stretch, lag)) => {
-    (distance, (stretch - 1_000_000).abs(), -stretch, lag.abs(), -lag)
-  })
-}
-
 test "the search agrees with trying each stretch and each delay" (seed: Int) {
   var rng = random.new(seed)
   expected = scatter(edit rng, 6, 20, 2)
@@ -153,16 +146,9 @@ test "the search agrees with trying each stretch and each delay" (seed: Int) {
     (:best, -40, 40),
     (:best_between(-9, 2), -9, 2),
   ] {
-    var trials = List<(Int, Int, Int)>()
-    for stretch in low..=high by step {
-      due = stretch_by_hand(expected, stretch) else panic("the times are small")
-      for lag in from..=to {
-        trials.push((textbook(due, observed, prices, lag), stretch, lag))
-      }
-    }
-
     found = compare(expected, observed, prices, delay, :best_between(low, high, step))
-    expect (found.distance, found.stretch, found.delay) == best_of(trials)
+    expect (found.distance, found.stretch, found.delay)
+      == best_alignment(expected, observed, prices, (low, high, step), (from, to))
     expect found == compare(expected, observed, prices, delay, :fixed(found.stretch))
   }
 }
@@ -178,15 +164,8 @@ test "the search agrees with trying each, when most observed events are out of r
   from = rng.below(40) - 20
   to = from + rng.below(4)
 
-  var trials = List<(Int, Int, Int)>()
-  for stretch in low..=low + 2 * step by step {
-    due = stretch_by_hand(expected, stretch) else panic("the times are small")
-    for lag in from..=to {
-      trials.push((textbook(due, observed, prices, lag, optional), stretch, lag))
-    }
-  }
-
   search = Stretch.best_between(low, low + 2 * step, step)
   found = compare(expected, observed, prices, :best_between(from, to), search, optional)
-  expect (found.distance, found.stretch, found.delay) == best_of(trials)
+  expect (found.distance, found.stretch, found.delay)
+    == best_alignment(expected, observed, prices, (low, low + 2 * step, step), (from, to), optional)
 }
