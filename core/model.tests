@@ -1,5 +1,6 @@
 // Slow, plain versions of the distance, which call none of the package's code, and inputs for them.
 import random
+import ../test/support/events { random_events }
 import ./costs { Costs }
 import ./tracks { Event }
 
@@ -114,10 +115,8 @@ pub fn taps_of_bits(bits: Int) -> List<Event> {
 
 // Up to `most` events in no order, at times from 0 to below `span`.
 pub fn scatter(edit rng: random.Rng, most: Int, span: Int, labels: Int) -> List<Event> {
-  List.filled_by(rng.below(most + 1), _ => Event {
-    label: "{rng.below(labels)}",
-    time: rng.below(span),
-  })
+  size = rng.below(most + 1)
+  random_events(edit rng, size, span, labels)
 }
 
 pub fn some_costs(edit rng: random.Rng) -> Costs {

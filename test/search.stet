@@ -1,6 +1,7 @@
 // Compares the search with trying each delay, on sequences that are too long for an ordinary test.
 import cadence { Comparison, Costs, Delay, Event, compare }
 import random
+import ./support/events { random_events }
 
 const rounds = 60
 const span = 2000
@@ -8,10 +9,6 @@ const label_lists: List<List<Text>> = [[], ["0", "tap"]]
 
 // How the observed events are related to the expected ones.
 type Shape = unrelated | replayed | excerpt | periodic
-
-fn scatter(edit rng: random.Rng, size: Int, labels: Int) -> List<Event> {
-  List.filled_by(size, _ => Event { label: "{rng.below(labels)}", time: rng.below(span) })
-}
 
 // Delays the events, jitters each and drops about a tenth. Times stay within half a span of theirs.
 fn replay(edit rng: random.Rng, events: [Event]) -> List<Event> {
@@ -28,9 +25,9 @@ fn beat(edit rng: random.Rng) -> List<Event> {
 
 fn draw(edit rng: random.Rng, shape: Shape) -> (List<Event>, List<Event>) {
   labels = 1 + rng.below(3)
-  events = scatter(edit rng, 20 + rng.below(380), labels)
+  events = random_events(edit rng, 20 + rng.below(380), span, labels)
   match shape {
-    :unrelated => (events, scatter(edit rng, 20 + rng.below(380), labels))
+    :unrelated => (events, random_events(edit rng, 20 + rng.below(380), span, labels))
     :replayed => (events, replay(edit rng, events))
     :excerpt => (events, replay(edit rng, events.filter(event => event.time < span / 10)))
     :periodic => (beat(edit rng), beat(edit rng))

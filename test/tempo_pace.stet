@@ -1,16 +1,19 @@
 // Checks that a search for the stretch spends no time on what can't change its answer, both in a
-// comparison and in a ranking.
+// comparison and in a ranking, and that it's no slower than trying each stretch.
 import cadence { Comparison, Costs, Delay, Event, Sequence, Stretch, compare, rank }
 import random
+import ./support/events { random_events }
+import ./support/timing { Margin, Timing, check_pace, time_of }
 
-// These leave room for a busy machine. Work that's repeated at each stretch is well past them.
-const most_slowdown = 4
-const pause = 50ms
+const usual_costs = Costs { shift: 1, unmatched: 50 }
+
+// This leaves room for a busy machine. Work that's repeated at each stretch is well past it.
+const margin = Margin { slowdown: 4, pause: 50ms }
 
 type Job {
   expected: List<Event>,
   observed: List<Event>,
-  costs: Costs = Costs { shift: 1, unmatched: 50 },
+  costs: Costs = usual_costs,
   delay: Delay = :fixed(0),
   stretch: Stretch,
 }
@@ -26,19 +29,19 @@ fn Job.run(self) -> (Comparison, Duration) {
   (found, taken)
 }
 
-// The job should take about as long as the plain ones do together. A busy machine can slow any one
-// run, so it takes three slow ones to fail.
-fn check_pace(name: Str, job: Job, plain: [Job]) -> Comparison {
-  for _ in 0..3 {
-    var allowed = 0s
-    for other in plain { allowed += other.run().1 }
+// The job should take about as long as the plain ones do together. This returns its answer.
+fn check_job(name: Str, job: Job, plain_jobs: [Job]) -> Comparison {
+  var answer: Comparison? = none
+  check_pace(name, margin, () => {
+    var plain = 0s
+    for other in plain_jobs { plain += other.run().1 }
 
     (found, taken) = job.run()
-    Log.line("{name}: {taken}, against {allowed}")
-    if taken <= allowed * most_slowdown + pause { return found }
-  }
+    answer = found
+    Timing { plain, taken }
+  })
 
-  panic("the search is slow for {name}")
+  answer else panic("the job has been run")
 }
 
 fn check_answer(found: Comparison, distance: Int, stretch: Int, pairs: Int) {
@@ -61,7 +64,7 @@ fn check_free_shifts() {
       stretch: :best_between(low, 1_250_000, 2),
     }
 
-    found = check_pace("free shifts", job, [Job { ..job, stretch: :fixed(1_000_000) }])
+    found = check_job("free shifts", job, [Job { ..job, stretch: :fixed(1_000_000) }])
     check_answer(found, 0, best, 36_000)
   }
 }
@@ -80,7 +83,7 @@ fn check_drawn_free_shifts() {
     }
 
     plain = Job { ..job, stretch: :fixed(low) }
-    _ = check_pace("free shifts, {job.delay}, stretch {job.stretch}", job, [plain])
+    _ = check_job("free shifts, {job.delay}, stretch {job.stretch}", job, [plain])
   }
 }
 
@@ -92,7 +95,7 @@ fn check_idle_events(
   observed: [Event] = [],
 ) -> Comparison {
   job = Job { ..lean, expected: lean.expected + expected, observed: lean.observed + observed }
-  check_pace(name, job, [lean, Job { ..job, stretch: :fixed(1_001_000) }])
+  check_job(name, job, [lean, Job { ..job, stretch: :fixed(1_001_000) }])
 }
 
 fn check_a_million_other_labels() {
@@ -183,7 +186,7 @@ fn check_noise_between_steps() {
     lean = Job { expected: copy beats, observed: copy beats, delay, stretch }
     job = Job { ..copy lean, observed: copy beats + copy noise }
     comparisons = List.filled(4, Job { ..copy job, stretch: :fixed(1_001_000) })
-    _ = check_pace("noise between steps of {step}, {delay}", job, [lean] + comparisons)
+    _ = check_job("noise between steps of {step}, {delay}", job, [lean] + comparisons)
   }
 }
 
@@ -199,10 +202,29 @@ fn check_bursts() {
 
   starts = singles[1000..1033] + [Event { label: "t", time: 1 << 40 }]
   job = Job { ..plain, observed: starts.flat_map(start => List.filled(30, start)) }
-  _ = check_pace("bursts, of which one is out of reach", job, [plain])
+  _ = check_job("bursts, of which one is out of reach", job, [plain])
+}
+
+// The delay is fixed, since a search for it would take nearly all of the time on both sides.
+fn check_against_trying_each() {
+  var rng = random.new(4)
+  expected = random_events(edit rng, 50_000, 1 << 24)
+  observed = random_events(edit rng, 50_000, 1 << 24)
+  (low, high, step) = (900_000, 1_100_000, 10_000)
+  check_pace("a search for the stretch", Margin { slowdown: 1 }, () => Timing {
+    plain: time_of(() => {
+      for stretch in low..=high by step {
+        _ = compare(expected, observed, usual_costs, stretch: :fixed(stretch))
+      }
+    }),
+    taken: time_of(() => {
+      _ = compare(expected, observed, usual_costs, stretch: :best_between(low, high, step))
+    }),
+  })
 }
 
 fn main() {
+  check_against_trying_each()
   check_drawn_free_shifts()
   check_free_shifts()
   check_each_kind_of_other_label()
