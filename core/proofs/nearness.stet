@@ -29,7 +29,7 @@ spec fn is_free(cells: Grid) -> Bool {
     and (every column in cells.columns { column == 0 })
 }
 
-// Whether all the places lie in a stretch around 0 that's narrower than the full saving.
+// Whether all the places lie in a span around 0 that's narrower than the full saving.
 spec fn is_narrow(cells: Grid) -> Bool {
   (every row in cells.rows { -cells.full_saving < 2 * row < cells.full_saving })
     and (every column in cells.columns { -cells.full_saving < 2 * column < cells.full_saving })
@@ -72,7 +72,7 @@ proof fn free_grid_counts_pairs(free: Grid, i: Int, j: Int) {
 }
 
 // While a column is spare, one more row adds at least the distance from the latest place so far to
-// the end of the stretch.
+// the end of the span.
 proof fn scarce_row_saves(near: Grid, i: Int, j: Int) {
   require near.is_sorted(), is_narrow(near), 0 <= i < near.rows.size, i < j <= near.columns.size
   decreases i + j
