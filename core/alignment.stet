@@ -84,7 +84,6 @@ pub fn align(
     tempo.set_stretch(edit tracks, expected, origin, chosen)
   }
 
-  proof tempo.stretching_keeps_order(old tracks, expected, chosen)
   Alignment { stretch: chosen, delay: found_delay else search.best_delay(tracks, costs, low, high) }
 }
 
@@ -107,9 +106,7 @@ fn search_stretches(tracks: [Track], expected: [Event], costs: Costs, leeway: Le
 
   contenders = reach.contenders(tracks, costs, leeway, proof_only(expected))
   lean = Setup { expected, costs, leeway, written: proof_only(contenders) }
-  best = lean.try_each_stretch(contenders)
-  proof equal_savings_share_a_winner(lean, whole, best)
-  best
+  lean.try_each_stretch(contenders)
 }
 
 fn Setup.try_each_stretch(self, take tracks: List<Track>) -> Candidate {

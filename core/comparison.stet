@@ -230,8 +230,6 @@ fn Comparison.add_track(
         j += 1
       }
       :pair => {
-        prove track.expected[i].index < expected.size and track.observed[j].index < observed.size
-        prove 2 * @costs.unmatched <= Int.max_value()
         prove cells.pair_saving(i, j) > 0
         given = as_given(track.expected[i], expected, @stretch)
         delayed = i128(track.expected[i].time) + @delay

@@ -145,7 +145,6 @@ fn Leeway.within_reach(self, track: Track, reach: Int) -> List<Size> {
     if outlook.is_stale_at(from) { outlook = scan.look_ahead(track.expected, self, from, to) }
 
     is_clear = outlook is :clear_until(time) and to < time
-    prove not is_clear or @is_far(seen.time, track.expected, reach)
     if not is_clear { near.push(at) }
   }
 

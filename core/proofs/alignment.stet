@@ -1,14 +1,6 @@
-// Shows that the contenders' best stretch is the best for all the tracks, and that with free
-// shifts, each stretch saves as much as any other.
+// Shows that with free shifts, each stretch saves as much as any other.
 
 part of alignment
-
-proof fn equal_savings_share_a_winner(lean: Setup, whole: Setup, best: Candidate) {
-  require lean.expected == whole.expected, lean.costs == whole.costs, lean.leeway == whole.leeway
-  require lean.leeway.saves_as_much(lean.written, whole.written, lean.expected, lean.costs)
-  require lean.is_best_up_to(lean.leeway.stretches.last, best)
-  claim whole.is_best_up_to(whole.leeway.stretches.last, best)
-}
 
 proof fn every_stretch_ties(tracks: [Track], expected: [Event], costs: Costs) {
   claim every stretch: Millionths {

@@ -110,6 +110,7 @@ proof fn steps_pass_over(leeway: Leeway, time: Int, from: Int, lead: Int) {
 
   claim leeway.skips(time, from, from + lead.floor_mod(stride) / 1_000_000)
 
+  // An allowed stretch is a whole number of strides on, so it can't fall below the remainder.
   prove every stretch: Int {
     if leeway.stretches.allows(stretch) {
       not (from
